@@ -1,0 +1,16 @@
+# Notes
+
+## Open questions about the spec
+- **Which order is the partly filled one?** The spec fills by price and then time, and also calls the partly filled order "the latest-timed order at the marginal price". Both can't hold when shares run out before the last order at that price. Time priority wins here: the partly filled order is the latest *of those that get any shares* at the marginal price, and later ones get none. A side's marginal price is the worst limit that gets shares, which needn't be the opening price.
+- **Which prices may the stock open at?** Here, any whole number of ticks, even one that no order names. That always leaves a single winner. If only the orders' limits could win, two could be equally near the reference price, and the spec has no rule for that.
+- **Is "no price" a different price?** Here it is. A book in which nothing can trade has no opening price, so an order whose removal stops all trading is pivotal.
+- **Where does the book come from?** The spec doesn't say. Here it's a CSV file of limit orders, and the reference price is an option. There are no market orders, since the spec gives every order a limit.
+
+## Rules that must always hold
+1. The opening price is the one that executes the most shares. Ties go to the smallest imbalance, and then to the price nearest the reference.
+2. No buyer pays more than their limit, no seller gets less than theirs, and nobody trades more shares than they ordered.
+3. Shares bought equal shares sold, and both equal the executed volume.
+4. Nobody jumps the queue: an order gets shares only when every order with a better price, or the same price and an earlier time, is filled in full. So at most one order on a side is partly filled, and it's the last one to get shares.
+5. An order is reported as pivotal exactly when recomputing without it gives a different price.
+6. The results are for exactly the table that I saved. A line with a mistake is never skipped or guessed at, and doesn't cost me my edits.
+7. My file of orders is never changed.
