@@ -1,0 +1,41 @@
+// A limit order, and its place in the queue.
+
+// The auction counts prices in ticks, so all of its arithmetic is on integers.
+pub type Price = Int where it >= 1
+pub type Shares = Int where it >= 1
+
+// Nanoseconds since midnight.
+pub type Time = Int where 0 <= it < 86_400_000_000_000
+
+pub type Side = buy | sell
+pub data Order { id: Text, side: Side, shares: Shares, limit: Price, time: Time }
+
+// Returns whether the order's limit lets it trade at this price.
+pub fn Order.accepts(self, price: Price) -> Bool {
+  claim if @side == :buy { result == (price <= @limit) }
+  claim if @side == :sell { result == (price >= @limit) }
+
+  match @side {
+    :buy => price <= @limit
+    :sell => price >= @limit
+  }
+}
+
+// Among the orders of one side, the one with the lowest key is filled first.
+pub fn Order.priority_key(self) -> (Int, Int) {
+  match @side {
+    :buy => (-@limit, @time)
+    :sell => (@limit, @time)
+  }
+}
+
+// `first` has a better limit than `second`, or the same limit and an earlier time.
+pub spec fn outranks(first: Order, second: Order) -> Bool {
+  if first.limit == second.limit { return first.time < second.time }
+  if first.side == :buy { first.limit > second.limit } else { first.limit < second.limit }
+}
+
+// The shares that one side of the book is willing to trade at a price.
+pub spec fn offered(orders: [Order], side: Side, price: Price) -> Int {
+  orders.sum(order => if order.side == side and order.accepts(price) { order.shares } else { 0 })
+}
