@@ -1,0 +1,20 @@
+// A slow and obvious auction, written from the spec's words. It calls none of the program's code.
+import ./orders { Order, Price }
+import ./samples { top_price }
+
+// Tries every price, up to one that's above all the limits and reference prices of the samples.
+pub fn opening_price(orders: [Order], reference: Price) -> Price? {
+  var ranked = List<(Int, Int, Int, Price)>()
+  for price in 1..=top_price + 1 {
+    wanted =
+      orders.filter(order => order.side == :buy and price <= order.limit).sum(order => order.shares)
+    for_sale = orders
+      .filter(order => order.side == :sell and price >= order.limit)
+      .sum(order => order.shares)
+    traded = min(wanted, for_sale)
+    if traded == 0 { continue }
+    ranked.push((-traded, (wanted - for_sale).abs(), (price - reference).abs(), price))
+  }
+
+  (try ranked.min()).3
+}

@@ -1,0 +1,197 @@
+// Finds the opening price. It reads a book through its queues, so it can also price the book
+// without one of its orders, and needn't sort again.
+import ./orders { Order, Price, offered }
+import ./queues { Queue }
+
+// The shares that would trade at a price.
+pub spec fn volume(orders: [Order], price: Price) -> Int {
+  min(offered(orders, :buy, price), offered(orders, :sell, price))
+}
+
+// The shares that are willing to trade at a price, and would find no counterparty.
+pub spec fn imbalance(orders: [Order], price: Price) -> Int {
+  gap(offered(orders, :buy, price), offered(orders, :sell, price))
+}
+
+spec fn gap(a: Int, b: Int) -> Int { max(a - b, b - a) }
+
+// The auction's rule: most shares, then smallest imbalance, then nearest to the reference price.
+pub spec fn beats(orders: [Order], reference: Price, winner: Price, loser: Price) -> Bool {
+  if volume(orders, winner) != volume(orders, loser) {
+    return volume(orders, winner) > volume(orders, loser)
+  }
+
+  if imbalance(orders, winner) != imbalance(orders, loser) {
+    return imbalance(orders, winner) < imbalance(orders, loser)
+  }
+
+  gap(winner, reference) < gap(loser, reference)
+}
+
+// The opening price beats every other price. There's none if nothing can trade at any price.
+pub spec fn opens_at(orders: [Order], reference: Price, opening: Price?) -> Bool {
+  if opening is some(price) {
+    volume(orders, price) > 0
+      and every other: Price { other == price or beats(orders, reference, price, other) }
+  } else {
+    every price: Price { volume(orders, price) == 0 }
+  }
+}
+
+// The shares that each side is willing to trade at one price.
+pub data Depth { demand: Int, supply: Int } where demand >= 0 and supply >= 0
+
+pub fn Depth.volume(self) -> Int { min(@demand, @supply) }
+pub fn Depth.imbalance(self) -> Int { (@demand - @supply).abs() }
+
+// A greater score wins. Between equal scores, the reference price decides.
+fn Depth.score(self) -> (Int, Int) { (@volume(), -@imbalance()) }
+
+pub type Book {
+  pub readonly orders: List<Order>,
+  pub readonly buys: Queue,
+  pub readonly sells: Queue,
+}
+  claim @buys.side == :buy and @sells.side == :sell
+  claim is_permutation(@buys.orders, @orders.filter(order => order.side == :buy))
+  claim is_permutation(@sells.orders, @orders.filter(order => order.side == :sell))
+  claim every price: Price {
+    offered(@buys.orders, :buy, price) == offered(@orders, :buy, price)
+  }
+  claim every price: Price {
+    offered(@sells.orders, :sell, price) == offered(@orders, :sell, price)
+  }
+
+pub fn Book.new(take orders: List<Order>) -> Book {
+  claim result.orders == old orders
+
+  buys = Queue.new(orders, :buy)
+  sells = Queue.new(orders, :sell)
+  Book { orders, buys, sells }
+}
+
+// The book's orders, apart from the one at this position, if there is one.
+pub spec fn Book.remaining(self, without: Size?) -> [Order] {
+  if without is some(at) and at < @orders.size { @orders.without(at) } else { @orders }
+}
+
+pub fn Book.depth(self, price: Price, without: Size? = none) -> Depth {
+  claim result.demand == offered(@remaining(without), :buy, price)
+  claim result.supply == offered(@remaining(without), :sell, price)
+
+  var demand = @buys.shares_at(price), supply = @sells.shares_at(price)
+  if without is some(at) and @orders[at].accepts(price) {
+    match @orders[at].side {
+      :buy => demand -= @orders[at].shares
+      :sell => supply -= @orders[at].shares
+    }
+  }
+
+  Depth { demand, supply }
+}
+
+// Returns the opening price, leaving out the order at the position `without`.
+pub fn Book.opening_price(self, reference: Price, without: Size? = none) -> Price? {
+  claim opens_at(@remaining(without), reference, result)
+
+  peak = @peak(without)
+  if @depth(peak, without).volume() == 0 { return none }
+  @nearest_tie(peak, reference, without)
+}
+
+// Returns a price with the best score. As the price rises, demand falls and supply grows. So the
+// score improves until they cross and worsens after that, and is best on one side of the crossing.
+fn Book.peak(self, without: Size?) -> Price {
+  claim every other: Price { not outscores(@remaining(without), other, result) }
+
+  spec orders = @remaining(without)
+  var low: Price = 1, high: Price = Int.max_value()
+  while high - low > 1 {
+    invariant low < high
+    invariant low == 1 or offered(orders, :buy, low) >= offered(orders, :sell, low)
+    invariant high == Int.max_value() or offered(orders, :buy, high) < offered(orders, :sell, high)
+
+    middle = low + (high - low) / 2
+    depth = @depth(middle, without)
+    if depth.demand >= depth.supply { low = middle } else { high = middle }
+  }
+
+  prove every other in 1..low + 1 { not outscores(orders, other, low) } by {
+    curves_slope(orders, other, low)
+  }
+
+  prove every other: Price {
+    if other >= high { not outscores(orders, other, high) }
+  } by {
+    curves_slope(orders, high, other)
+  }
+
+  if @depth(low, without).score() >= @depth(high, without).score() { low } else { high }
+}
+
+// The prices that tie with the peak form an unbroken range. Returns the one nearest the reference.
+fn Book.nearest_tie(self, peak: Price, reference: Price, without: Size?) -> Price {
+  proved require every other: Price { not outscores(@remaining(without), other, peak) }
+  claim ties(@remaining(without), result, peak)
+  claim every other: Price {
+    if other != result and ties(@remaining(without), other, peak) {
+      gap(result, reference) < gap(other, reference)
+    }
+  }
+
+  spec orders = @remaining(without)
+  best = @depth(peak, without).score()
+  if @depth(reference, without).score() == best { return reference }
+
+  var inside = peak, outside = reference
+  while (outside - inside).abs() > 1 {
+    invariant ties(orders, inside, peak) and not ties(orders, outside, peak)
+    invariant inside < outside <= reference or reference <= outside < inside
+
+    middle = inside + (outside - inside) / 2
+    if @depth(middle, without).score() == best { inside = middle } else { outside = middle }
+  }
+
+  prove every other: Price {
+    if inside < outside < other or other < outside < inside { not ties(orders, other, peak) }
+  } by {
+    no_dip(orders, min(inside, other), outside, max(inside, other))
+  }
+
+  inside
+}
+
+spec fn outscores(orders: [Order], winner: Price, loser: Price) -> Bool {
+  volume(orders, winner) > volume(orders, loser)
+    or (volume(orders, winner) == volume(orders, loser)
+      and imbalance(orders, winner) < imbalance(orders, loser))
+}
+
+spec fn ties(orders: [Order], a: Price, b: Price) -> Bool {
+  volume(orders, a) == volume(orders, b) and imbalance(orders, a) == imbalance(orders, b)
+}
+
+// As the price rises, demand never grows and supply never falls.
+proof fn curves_slope(orders: [Order], low: Price, high: Price) {
+  require low <= high
+
+  claim offered(orders, :buy, low) >= offered(orders, :buy, high)
+  claim offered(orders, :sell, low) <= offered(orders, :sell, high)
+}
+
+// A price never scores worse than both a lower price and a higher one.
+proof fn no_dip(orders: [Order], low: Price, middle: Price, high: Price) {
+  require low <= middle <= high
+
+  claim not (outscores(orders, low, middle) and outscores(orders, high, middle))
+
+  curves_slope(orders, low, middle)
+  curves_slope(orders, middle, high)
+}
+
+// The rule leaves no choice: a book has only one opening price.
+pub proof fn opening_is_unique(orders: [Order], reference: Price, a: Price?, b: Price?) {
+  require opens_at(orders, reference, a), opens_at(orders, reference, b)
+
+  claim a == b
+}

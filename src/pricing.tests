@@ -1,0 +1,47 @@
+import ./model
+import ./samples { SmallOrder, SmallPrice, book_of, buy, sell }
+
+fn price_of(orders: [Order], reference: Price) -> Price? {
+  Book.new(orders).opening_price(reference)
+}
+
+test "the most shares win, even with a larger imbalance and far from the reference" {
+  orders = [buy("a", 100, 20), buy("b", 900, 10), sell("c", 101, 10)]
+  expect price_of(orders, reference: 20) == 10
+}
+
+test "the smallest imbalance breaks a tie, even at a price that no order names" {
+  orders = [buy("a", 100, 12), buy("b", 50, 10), sell("c", 100, 10), sell("d", 30, 12)]
+  expect price_of(orders, reference: each(1, 10, 11, 12, 99)) == 11
+}
+
+test "the reference price breaks a tie that's left" {
+  orders = [buy("a", 100, 20), sell("b", 100, 10)]
+  expect price_of(orders, reference: 5) == 10
+  expect price_of(orders, reference: 15) == 15
+  expect price_of(orders, reference: 25) == 20
+}
+
+test "a surplus of buys ties with an equal surplus of sells" {
+  orders = [buy("a", 100, 11), buy("b", 30, 10), sell("c", 100, 10), sell("d", 30, 11)]
+  expect price_of(orders, reference: 5) == 10
+  expect price_of(orders, reference: 15) == 11
+}
+
+test "there's no price if nothing can trade" {
+  expect price_of([], reference: 10) is none
+  expect price_of([buy("a", 1, 10)], reference: 10) is none
+  expect price_of([sell("a", 1, 10)], reference: 10) is none
+  expect price_of([buy("a", 1, 9), sell("b", 1, 10)], reference: 10) is none
+}
+
+test "the lowest and highest numbers work" {
+  most = Int.max_value()
+  price = each(1, most)
+  expect price_of([buy("a", most, price), sell("b", most, price)], each(1, most)) == price
+}
+
+test "the price matches the model's" (drawn: List<SmallOrder>, reference: SmallPrice) {
+  orders = book_of(drawn)
+  expect price_of(orders, reference) == model.opening_price(orders, reference)
+}
