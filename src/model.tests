@@ -18,3 +18,26 @@ pub fn opening_price(orders: [Order], reference: Price) -> Price? {
 
   (try ranked.min()).3
 }
+
+// Lines up each side's willing shares, and pairs them off. Returns what each order traded.
+pub fn filled_shares(orders: [Order], opening: Price?) -> List<Int> {
+  var filled = List.filled(orders.size, 0)
+  price = opening else return filled
+
+  var bids = List<(Int, Int, Int)>(), offers = List<(Int, Int, Int)>()
+  for at, order in orders {
+    for _ in 0..order.shares {
+      if order.side == :buy and price <= order.limit { bids.push((-order.limit, order.time, at)) }
+      if order.side == :sell and price >= order.limit { offers.push((order.limit, order.time, at)) }
+    }
+  }
+
+  bids.sort()
+  offers.sort()
+  for pair in 0..min(bids.size, offers.size) {
+    filled[bids[pair].2] += 1
+    filled[offers[pair].2] += 1
+  }
+
+  filled
+}

@@ -1,0 +1,54 @@
+// The outcome of an auction. The spec's rules are claims on its type, so no code can build or show
+// an outcome that breaks one.
+import ./fills { Fill, allocate, keeps_limits, keeps_priority, only_last_is_partial }
+import ./orders { Order, Price, offered }
+import ./pricing { Book, Depth, opens_at }
+
+pub type Auction {
+  pub readonly orders: List<Order>,
+  pub readonly reference: Price,
+  pub readonly price: Price?,
+  pub readonly volume: Int,
+  // The shares bid minus the shares offered, at the opening price.
+  pub readonly surplus: Int,
+  pub readonly buys: List<Fill>,
+  pub readonly sells: List<Fill>,
+}
+  // The price executes the most shares, and then has the smallest imbalance, and then is nearest to
+  // the reference price.
+  claim opens_at(@orders, @reference, @price)
+  claim if @price is some(price) {
+    @volume == pricing.volume(@orders, price)
+      and @surplus == offered(@orders, :buy, price) - offered(@orders, :sell, price)
+  } else {
+    @volume == 0 and @surplus == 0
+  }
+  // Each order has exactly one fill, on its own side.
+  claim is_permutation(@buys.map(fill => fill.order), @orders.filter(order => order.side == :buy))
+  claim is_permutation(@sells.map(fill => fill.order), @orders.filter(order => order.side == :sell))
+  // Shares bought equal shares sold, and both equal the executed volume.
+  claim @buys.sum(fill => fill.shares) == @volume and @sells.sum(fill => fill.shares) == @volume
+  // Nobody trades beyond their limit or their size.
+  claim keeps_limits(@buys, @price) and keeps_limits(@sells, @price)
+  // Nobody jumps the queue.
+  claim keeps_priority(@buys) and keeps_priority(@sells)
+  // At most one order on a side is partly filled, and it's the last to get shares.
+  claim only_last_is_partial(@buys) and only_last_is_partial(@sells)
+
+// Runs the auction. Each side's shares have to add up to an Int.
+pub fn Auction.run(take orders: List<Order>, reference: Price) -> Auction {
+  claim result.orders == old orders and result.reference == reference
+
+  book = Book.new(orders)
+  price = book.opening_price(reference)
+  depth = if price is some(opening) { book.depth(opening) } else { Depth { demand: 0, supply: 0 } }
+  Auction {
+    orders: book.orders,
+    reference,
+    price,
+    volume: depth.volume(),
+    surplus: depth.demand - depth.supply,
+    buys: allocate(book.buys, price, depth.volume()),
+    sells: allocate(book.sells, price, depth.volume()),
+  }
+}
