@@ -2,7 +2,8 @@
 // an outcome that breaks one.
 import ./fills { Fill, allocate, keeps_limits, keeps_priority, only_last_is_partial }
 import ./orders { Order, Price, offered }
-import ./pricing { Book, Depth, opens_at }
+import ./pivots { Pivot, find_pivots, lists_pivots }
+import ./pricing { Book, Depth, opening_is_unique, opens_at }
 
 pub type Auction {
   pub readonly orders: List<Order>,
@@ -13,6 +14,7 @@ pub type Auction {
   pub readonly surplus: Int,
   pub readonly buys: List<Fill>,
   pub readonly sells: List<Fill>,
+  pub readonly pivots: List<Pivot>,
 }
   // The price executes the most shares, and then has the smallest imbalance, and then is nearest to
   // the reference price.
@@ -34,6 +36,8 @@ pub type Auction {
   claim keeps_priority(@buys) and keeps_priority(@sells)
   // At most one order on a side is partly filled, and it's the last to get shares.
   claim only_last_is_partial(@buys) and only_last_is_partial(@sells)
+  // The pivotal orders are all listed, and no others are.
+  claim lists_pivots(@orders, @reference, @price, @pivots)
 
 // Runs the auction. Each side's shares have to add up to an Int.
 pub fn Auction.run(take orders: List<Order>, reference: Price) -> Auction {
@@ -50,5 +54,26 @@ pub fn Auction.run(take orders: List<Order>, reference: Price) -> Auction {
     surplus: depth.demand - depth.supply,
     buys: allocate(book.buys, price, depth.volume()),
     sells: allocate(book.sells, price, depth.volume()),
+    pivots: find_pivots(book, reference, price),
+  }
+}
+
+// An order is reported as pivotal exactly when running the auction again without it gives a
+// different price, and that's the price that is reported for it.
+pub proof fn pivotal_means_a_different_price(whole: Auction, rerun: Auction, at: Size) {
+  require at < whole.orders.size
+  require rerun.orders == whole.orders.without(at) and rerun.reference == whole.reference
+
+  claim whole.pivots.any(pivot => pivot.at == at) == (rerun.price != whole.price)
+  claim every pivot in whole.pivots { pivot.at != at or pivot.price_without == rerun.price }
+
+  if opens_at(rerun.orders, rerun.reference, whole.price) {
+    opening_is_unique(rerun.orders, rerun.reference, rerun.price, whole.price)
+  }
+
+  prove every pivot in whole.pivots {
+    if pivot.at == at { pivot.price_without == rerun.price }
+  } by {
+    opening_is_unique(rerun.orders, rerun.reference, rerun.price, pivot.price_without)
   }
 }

@@ -41,3 +41,16 @@ pub fn filled_shares(orders: [Order], opening: Price?) -> List<Int> {
 
   filled
 }
+
+// Takes out each order in turn. Returns the position and the new price of those that change it.
+pub fn pivots(orders: [Order], reference: Price) -> List<(Int, Price?)> {
+  var found = List<(Int, Price?)>()
+  for at in 0..orders.size {
+    var rest = copy orders
+    _ = rest.remove(at)
+    price = opening_price(rest, reference)
+    if price != opening_price(orders, reference) { found.push((at, price)) }
+  }
+
+  found
+}

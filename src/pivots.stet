@@ -1,0 +1,54 @@
+// Finds the orders whose removal alone would move the opening price.
+import ./orders { Order, Price }
+import ./pricing { Book, opening_is_unique, opens_at }
+
+// `at` is the order's position in the book.
+pub data Pivot { at: Size, price_without: Price? }
+
+// An order is listed exactly when the book would open differently without it. It's listed once,
+// with the price that the book would open at.
+pub spec fn lists_pivots(
+  orders: [Order],
+  reference: Price,
+  opening: Price?,
+  pivots: [Pivot],
+) -> Bool {
+  (every at in 0..orders.size {
+    pivots.any(pivot => pivot.at == at) == not opens_at(orders.without(at), reference, opening)
+  })
+    and (every pivot in pivots {
+      pivot.at < orders.size and opens_at(orders.without(pivot.at), reference, pivot.price_without)
+    })
+    and (every later in 0..pivots.size {
+      every earlier in 0..later { pivots[earlier].at < pivots[later].at }
+    })
+}
+
+pub fn find_pivots(book: Book, reference: Price, opening: Price?) -> List<Pivot> {
+  claim lists_pivots(book.orders, reference, opening, result)
+
+  var pivots = List<Pivot>()
+  for at in 0..book.orders.size {
+    invariant every done in 0..at {
+      pivots.any(pivot => pivot.at == done)
+        == not opens_at(book.orders.without(done), reference, opening)
+    }
+
+    invariant every pivot in pivots {
+      pivot.at < at and opens_at(book.orders.without(pivot.at), reference, pivot.price_without)
+    }
+
+    invariant every later in 0..pivots.size {
+      every earlier in 0..later { pivots[earlier].at < pivots[later].at }
+    }
+
+    price_without = book.opening_price(reference, without: at)
+    prove if opens_at(book.orders.without(at), reference, opening) { price_without == opening } by {
+      opening_is_unique(book.orders.without(at), reference, opening, price_without)
+    }
+
+    if price_without != opening { pivots.push(Pivot { at, price_without }) }
+  }
+
+  pivots
+}
