@@ -1,0 +1,81 @@
+// Turns rows of text into orders. The file of orders and the edited table both come through here.
+import ./notation { Amount, Tick, amount_text, parse_time, to_ticks }
+import ./orders { Order, Shares, Side }
+
+// One order, as it was written.
+pub data Entry { id: Str, side: Str, shares: Str, limit: Str, time: Str }
+
+pub data Mistake { line: Int, message: Text }
+pub data Mistakes { all: List<Mistake> }
+
+// Collects a book's orders, and every mistake among them.
+pub type Collector {
+  tick: Tick,
+  orders: List<Order> = [],
+  mistakes: List<Mistake> = [],
+  line_by_id: Map<Text, Int> = Map(),
+  total_shares: Int = 0,
+}
+
+pub fn Collector.new(tick: Tick) -> Collector { Collector { tick } }
+
+pub fn Collector.add(edit self, line: Int, entry: Entry) {
+  order = parse_order(line, entry, @tick) catch mistake {
+    @mistakes.push(mistake)
+    return
+  }
+
+  if @line_by_id.get(order.id) is some(first) {
+    return @reject(line, "the id \"{order.id}\" is already used on line {first}")
+  }
+
+  // The auction adds up shares without checking, so their total is checked here.
+  @total_shares = @total_shares.checked_add(order.shares)
+    else return @reject(line, "the book has more than {Int.max_value().with_commas()} shares")
+  @line_by_id[order.id] = line
+  @orders.push(order)
+}
+
+pub fn Collector.reject(edit self, line: Int, message: Str) {
+  @mistakes.push(Mistake { line, message })
+}
+
+// Returns the orders only if every row was right, since a missing one could move the price.
+pub fn Collector.finish(take self) -> List<Order> {
+  if not @mistakes.is_empty() { fail Mistakes { all: @mistakes } }
+  @orders
+}
+
+fn parse_order(line: Int, entry: Entry, tick: Tick) -> Order {
+  if not is_id(entry.id) {
+    fail wrong_cell(line, "id", entry.id, "one printable word that doesn't start with #")
+  }
+
+  side = Side.from_name(entry.side.lower_ascii())
+    else fail wrong_cell(line, "side", entry.side, "buy or sell")
+  shares = parse_shares(entry.shares)
+    else fail wrong_cell(line, "shares", entry.shares, "a positive whole number")
+  amount = Amount.read(entry.limit) else fail wrong_cell(line, "limit", entry.limit, "a price")
+  limit = to_ticks(amount, tick) else fail wrong_cell(
+    line,
+    "limit",
+    entry.limit,
+    "a positive multiple of the tick, {amount_text(tick)}",
+  )
+  time = parse_time(entry.time)
+    else fail wrong_cell(line, "time", entry.time, "like 09:15, 09:15:30 or 09:15:30.250")
+  Order { id: entry.id, side, shares, limit, time }
+}
+
+// An id has to survive a trip through the table, where spaces end a cell and # starts a comment.
+fn is_id(text: Str) -> Bool {
+  not text.is_blank()
+    and not text.starts_with("#")
+    and text.char_list().all(char => not char.is_space() and not char.is_unsafe_to_print())
+}
+
+fn parse_shares(text: Str) -> Shares? { Shares.of(try text.to_int()) }
+
+fn wrong_cell(line: Int, column: Str, found: Str, expected: Str) -> Mistake {
+  Mistake { line, message: "the {column} must be {expected}, not \"{found}\"" }
+}

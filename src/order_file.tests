@@ -1,0 +1,62 @@
+import ./samples { buy, sell }
+
+const header: Str = "symbol,id,side,shares,limit,time\n"
+
+fn mistakes_in(text: Str) -> List<Text> {
+  _ = read_book(text, "ACME", tick: 0.01) catch e {
+    return e.all.map(mistake => "{mistake.line}: {mistake.message}")
+  }
+
+  []
+}
+
+test "only the symbol's rows are read" {
+  rows = "ACME,b,buy,100,10.05,00:00:01\nPENNY,b,buy,5,0.0001,00:00\nACME,s,sell,7,9,00:00\n"
+  expect read_book("{header}{rows}", "ACME", tick: 0.01)
+    == [buy("b", 100, 1005, time: 1_000_000_000), sell("s", 7, 900)]
+}
+
+test "columns are found by name, as a spreadsheet writes them" {
+  text = "\u{feff}Time, Limit,Desk,Shares,Side,ID,Symbol\r\n00:00, 1.5,\"a, b\",3,SELL,s,ACME\r\n"
+  expect read_book(text, "ACME", tick: 0.01) == [sell("s", 3, 150)]
+}
+
+test "every wrong row is reported" {
+  rows = """
+    ACME,a,buy,1,10,09:00
+    ACME,a,sell,1,10,09:00
+    ACME,two words,buy,1,10,09:00
+    ACME,b,hold,1,10,09:00
+    ACME,c,buy,0,10,09:00
+    ACME,d,buy,1,MKT,09:00
+    ACME,e,buy,1,10.005,09:00
+    ACME,f,buy,1,10,9am
+    ,g,buy,1,10,09:00
+    ACME,h,buy,9223372036854775807,10,09:00
+    """
+  expect mistakes_in("{header}{rows}") == [
+    `3: the id "a" is already used on line 2`,
+    `4: the id must be one printable word that doesn't start with #, not "two words"`,
+    `5: the side must be buy or sell, not "hold"`,
+    `6: the shares must be a positive whole number, not "0"`,
+    `7: the limit must be a price, not "MKT"`,
+    `8: the limit must be a positive multiple of the tick, 0.01, not "10.005"`,
+    `9: the time must be like 09:15, 09:15:30 or 09:15:30.250, not "9am"`,
+    "10: the symbol is missing",
+    "11: the book has more than 9,223,372,036,854,775,807 shares",
+  ]
+}
+
+test "a file that isn't a table of orders is refused" {
+  expect mistakes_in("symbol,id,side,shares\n") == ["1: the header has no column for limit, time"]
+  expect mistakes_in("").size == 1
+  expect mistakes_in("{header}ACME,a,buy,1,10\n").size == 1
+  expect mistakes_in("{header}OTHER,\"a,buy,1,10,09:00\nACME,a,buy,1,10,09:00\n").size == 1
+}
+
+test "a damaged file never causes a panic" (position: u16, new_byte: u8?) {
+  var bytes = copy "{header}ACME,a,buy,100,10.05,09:00:01.250\n".bytes
+  at = Int(position) % bytes.size
+  if new_byte is some(byte) { bytes[at] = byte } else { bytes.truncate(at) }
+  _ = mistakes_in(bytes.utf8_lossy())
+}
