@@ -1,0 +1,67 @@
+// Writes an auction's price, fills and pivotal orders for the analyst to read.
+import unicode
+import ./auctions { Auction }
+import ./notation { Tick, price_text, time_text }
+import ./orders { Order, Price }
+
+pub data Stock { symbol: Text, tick: Tick, reference: Price }
+
+const order_headings: List<Text> = ["id", "side", "shares", "limit", "time"]
+const alignments: List<unicode.Align> = [:left, :left, :right, :right, :left, :right]
+
+pub fn report(auction: Auction, stock: Stock) -> Text {
+  price =
+    auction.price else return "{stock.symbol} has no opening price, since no shares can trade.\n"
+
+  var text = "{stock.symbol} opens at {price_text(price, stock.tick)} "
+  text.add("(reference {price_text(auction.reference, stock.tick)}).\n")
+  text.add("Volume: {auction.volume.with_noun("share")}. Imbalance: {imbalance_text(auction)}.\n")
+  "{text}\n{fills_section(auction, stock.tick)}\n{pivots_section(auction, stock.tick)}"
+}
+
+pub fn opening_text(opening: Price?, tick: Tick) -> Text {
+  if opening is some(price) { price_text(price, tick) } else { "no price" }
+}
+
+pub fn imbalance_text(auction: Auction) -> Text {
+  if auction.surplus == 0 { return "none" }
+  side = if auction.surplus > 0 { "buy" } else { "sell" }
+  "{auction.surplus.abs().with_commas()} to {side}"
+}
+
+fn fills_section(auction: Auction, tick: Tick) -> Text {
+  var rows: List<List<Text>> = [order_headings + ["filled"]]
+  for fill in auction.buys + auction.sells {
+    if fill.shares == 0 { continue }
+    var row = order_cells(fill.order, tick)
+    row.push(fill.shares.with_commas())
+    if fill.is_partial() { row.push("partial") }
+    rows.push(row)
+  }
+
+  heading = "Fills ({(rows.size - 1).with_commas()} of {auction.orders.size.with_noun("order")})"
+  "{heading}\n{unicode.format_table(rows, alignments)}"
+}
+
+fn pivots_section(auction: Auction, tick: Tick) -> Text {
+  if auction.pivots.is_empty() { return "No order is pivotal.\n" }
+
+  var rows: List<List<Text>> = [order_headings + ["price without it"]]
+  for pivot in auction.pivots {
+    var row = order_cells(auction.orders[pivot.at], tick)
+    row.push(opening_text(pivot.price_without, tick))
+    rows.push(row)
+  }
+
+  "Pivotal orders ({auction.pivots.size.with_commas()})\n{unicode.format_table(rows, alignments)}"
+}
+
+fn order_cells(order: Order, tick: Tick) -> List<Text> {
+  [
+    order.id,
+    order.side.name,
+    order.shares.with_commas(),
+    price_text(order.limit, tick),
+    time_text(order.time),
+  ]
+}
