@@ -1,0 +1,42 @@
+// The table of orders that the analyst edits.
+import unicode
+import ./entries { Collector, Entry }
+import ./notation { Tick, amount_text, price_text, time_text }
+import ./orders { Order }
+import ./report { Stock }
+
+// Keeps the book's order, since that decides between orders with the same limit and time.
+pub fn write_table(orders: [Order], stock: Stock) -> Text {
+  var rows: List<List<Text>> = [["# id", "side", "shares", "limit", "time"]]
+  for order in orders {
+    limit = price_text(order.limit, stock.tick)
+    rows.push([order.id, order.side.name, "{order.shares}", limit, time_text(order.time)])
+  }
+
+  reference = price_text(stock.reference, stock.tick)
+  preamble = """
+    # {stock.symbol}: reference price {reference}, tick {amount_text(stock.tick)}
+    # Delete, add or change orders, then save and close the editor to recompute.
+    # Columns needn't line up. A word that starts with # begins a comment.
+    """
+  "{preamble}\n\n{unicode.format_table(rows, [:left, :left, :right, :right])}"
+}
+
+pub fn read_table(text: Str, tick: Tick) -> List<Order> {
+  var collector = Collector.new(tick)
+  for index, line in text.lines() {
+    words = line.words().list()
+    cells = words[..words.find_where(word => word.starts_with("#")) else words.size]
+    match cells {
+      [] => {}
+      [id, side, shares, limit, time] =>
+        collector.add(index + 1, Entry { id, side, shares, limit, time })
+      else => collector.reject(
+        index + 1,
+        "expected an id, side, shares, limit and time, but found {cells.size.with_noun("cell")}",
+      )
+    }
+  }
+
+  collector.finish()
+}

@@ -1,0 +1,52 @@
+import ./entries { Mistake, Mistakes }
+import ./samples { SmallOrder, book_of, buy, sell }
+
+fn acme() -> Stock { Stock { symbol: "ACME", tick: 0.01, reference: 1000 } }
+
+test "the table has a line for each order" {
+  expect write_table([buy("B1", 1500, 1005), sell("S#1", 20, 998, time: 1000)], acme()) == """
+    # ACME: reference price 10.00, tick 0.01
+    # Delete, add or change orders, then save and close the editor to recompute.
+    # Columns needn't line up. A word that starts with # begins a comment.
+
+    # id  side  shares  limit  time
+    B1    buy     1500  10.05  00:00:00
+    S#1   sell      20   9.98  00:00:00.000001
+
+    """
+}
+
+test "a table that wasn't edited gives the same book" (drawn: List<SmallOrder>) {
+  orders = book_of(drawn)
+  expect read_table(write_table(orders, acme()), tick: 0.01) == orders
+}
+
+test "any id that's accepted survives the table" (id: Text) {
+  var collector = Collector.new(tick: 0.01)
+  collector.add(1, Entry { id, side: "buy", shares: "1", limit: "1", time: "09:00" })
+  orders = collector.finish() catch Mistakes(_) { return }
+  expect read_table(write_table(orders, acme()), tick: 0.01) == orders
+}
+
+test "comments, blank lines, tabs and CR LF are allowed" {
+  text = "#a buy 1 10 00:00\r\n\r\n  b\tBUY 2 10 00:00  # was 9.99\r\n"
+  expect read_table(text, tick: 0.01) == [buy("b", 2, 1000)]
+  expect read_table("", tick: 0.01).is_empty()
+}
+
+test "each wrong line is reported by its number" {
+  text = "# a comment\na buy 1 10\n\nb buy 1 10 09:00 extra\nc buy -1 10 09:00\nd buy 1 10 09:00"
+  expect read_table(text, tick: 0.01) fails Mistakes {
+    all: [
+      Mistake {
+        line: 2,
+        message: "expected an id, side, shares, limit and time, but found 4 cells",
+      },
+      Mistake {
+        line: 4,
+        message: "expected an id, side, shares, limit and time, but found 6 cells",
+      },
+      Mistake { line: 5, message: `the shares must be a positive whole number, not "-1"` },
+    ],
+  }
+}
