@@ -4,19 +4,25 @@ must be proved
 import cli
 import io
 import system
+import user
 import ./auctions { Auction }
 import ./entries { Mistakes }
 import ./notation { Amount, Tick, amount_text, to_ticks }
 import ./order_file { read_book }
 import ./orders { Order }
 import ./report { Stock, report }
+import ./session { NoEditor, explore }
 
-// Shows how a stock's opening price was set, and which orders decided it.
+// The program changes no file but the editor's temporary one.
+claim never uses files except [files.read, user.any_editor]
+
+// Opens a stock's auction book in your editor, and shows which orders set the opening price.
 data Options {
   file: cli.File,     // a CSV file with the columns symbol, id, side, shares, limit and time
   symbol: Text,       // the stock whose book to open
   reference: Amount,  // the price that breaks the last tie, such as the previous close
   tick: Tick = 0.01,  // the step from one price to the next
+  no_edit: Bool,      // report on the book as it is, without opening an editor
 }
 
 Options is cli.Cli {
@@ -27,7 +33,7 @@ Options is cli.Cli {
 data BadInput { messages: List<Text> }
 
 fn load_book(file: Path, stock: Stock) -> List<Order> {
-  text = io.read_text(file) catch e { fail BadInput { messages: [e.unquoted().text()] } }
+  text = io.read_text(file) catch e { fail BadInput { messages: [e.unquoted()] } }
   orders = read_book(text, stock.symbol, stock.tick) catch Mistakes(mistakes) {
     fail BadInput {
       messages: mistakes.all.map(mistake => "{file.display()}:{mistake.line}: {mistake.message}"),
@@ -39,6 +45,16 @@ fn load_book(file: Path, stock: Stock) -> List<Order> {
   }
 
   orders
+}
+
+// Returns the exit code.
+fn run(original: Auction, stock: Stock, no_edit: Bool) -> u8 {
+  if no_edit {
+    io.write_stdout(report(original, stock))
+    return 0
+  }
+
+  if explore(original, stock) { 0 } else { 1 }
 }
 
 fn main() -> u8 {
@@ -56,9 +72,10 @@ fn main() -> u8 {
     return 2
   }
 
-  io.write_stdout(report(Auction.run(orders, reference), stock)) catch e {
-    return io.report(3, "pivotal: the output is incomplete: {e}")
+  run(Auction.run(orders, reference), stock, options.no_edit) catch e {
+    match e {
+      NoEditor(_) => io.report(2, "pivotal: set VISUAL or EDITOR to your editor, or pass --no-edit")
+      io.Error(error) => io.report(3, "pivotal: {error}")
+    }
   }
-
-  0
 }

@@ -1,10 +1,50 @@
 // These tests run the real main on a simulated machine.
-import server/scenarios { CommandResult, run_command }
+import io
+import system
+import server/scenarios { CommandResult, read_file, run_command, write_file }
 
 const example: [u8] = embed "../examples/orders.csv"
 
 fn with_tool(scene: fn()) {
-  scenarios.run(main, autostart: false, files: [("orders.csv", example)], scene)
+  scenarios.run(
+    main,
+    autostart: false,
+    files: [("orders.csv", example)],
+    other_programs: fake_editor,
+    scene,
+  )
+}
+
+// Stands in for the shell that runs the editor. Each call makes the next change that's listed in
+// the file "edits", where a line is OLD>NEW, with >fail after it if the editor is to fail.
+fn fake_editor(_name: Str) -> u8 {
+  play_next_edit() catch e { panic("the fake editor failed: {e}") }
+}
+
+fn play_next_edit() -> u8 {
+  edits = io.read_text("edits")
+  (next, rest) = edits.cut('\n')
+  io.save("edits", rest else "")
+  parts = next.split('>').list()
+  file: Path = "{Env.get("APP_FILE") else panic("user.any_editor names the file here")}"
+  table = io.read_text(file)
+  expect table.contains(parts[0])
+  io.save(file, table.replace(parts[0], parts[1]))
+  if parts.size == 2 { 0 } else { 1 }
+}
+
+// Explores ACME's book, with these edits in the editor and these answers at the prompt.
+fn explore_acme(edits: [Str], answers: Str = "") -> CommandResult {
+  write_file("edits", edits.join("\n"))
+  outcome = run_command("EDITOR=vi orders.csv ACME -r 10", input: answers)
+  expect read_file("edits") == ""
+  expect read_file("orders.csv") == example.utf8_lossy()
+  outcome
+}
+
+fn prices_in(outcome: CommandResult) -> Text {
+  lines = outcome.stdout.lines()
+  lines.filter_map(line => (try line.strip_prefix("ACME opens at ")).cut(' ').0).join(" ")
 }
 
 const acme_report: Str = """
@@ -29,13 +69,13 @@ const acme_report: Str = """
 
 test "the report has the price, the fills and the pivotal orders" with scenarios {
   with_tool(() => {
-    expect run_command("orders.csv ACME -r 10") == CommandResult { stdout: acme_report }
+    expect run_command("orders.csv ACME -r 10 --no-edit") == CommandResult { stdout: acme_report }
   })
 }
 
 test "a stock can have a finer tick" with scenarios {
   with_tool(() => {
-    expect run_command("orders.csv BOLT -r 0.42 --tick 0.0001").stdout
+    expect run_command("orders.csv BOLT -r 0.42 --tick 0.0001 --no-edit").stdout
       .starts_with("BOLT opens at 0.4200 (reference 0.4200).\n")
   })
 }
@@ -56,5 +96,52 @@ test "bad input is refused" with scenarios {
     expect refusal("orders.csv ACME -r {each("0", "10.005")}")
       .contains("multiple of the tick, 0.01")
     expect refusal("orders.csv ACME -r 10 --tick 0").contains("must be more than 0")
+  })
+}
+
+test "each edit builds on the last, until a reset" with scenarios {
+  with_tool(() => {
+    outcome = explore_acme(["S1 >#S1 ", "S3 >#S3 ", "10.05>10.01"], answers: "\nwhat\nR\nq\n")
+    expect outcome.exit_code == 0
+    expect outcome.stdout.starts_with("== Original book ==\n{acme_report}\n== Scenario 1 ==\n")
+    expect prices_in(outcome) == "10.02 10.03 10.04 10.02"
+  })
+}
+
+test "an added order takes part, and the end of the input quits" with scenarios {
+  with_tool(() => {
+    outcome = explore_acme(["# id>NEW buy 5000 10.10 09:29 #"])
+    expect outcome.exit_code == 0 and prices_in(outcome) == "10.02 10.06"
+  })
+}
+
+test "a table with a mistake gives no results, and reopens as it was saved" with scenarios {
+  with_tool(() => {
+    outcome = explore_acme(["9.98>9.9x", "9.9x>10.05"], answers: "e\n")
+    expect outcome.stderr.contains("pivotal: line 7: the limit must be a price, not \"9.9x\"\n")
+    expect outcome.exit_code == 0 and prices_in(outcome) == "10.02 10.03"
+
+    abandoned = explore_acme(["9.98>9.9x"], answers: "q\n")
+    expect abandoned.exit_code == 1 and prices_in(abandoned) == "10.02"
+  })
+}
+
+test "an editor that fails changes nothing, and its draft is kept" with scenarios {
+  with_tool(() => {
+    outcome = explore_acme(["S2 >#S2 >fail", "S1 >#S1 "], answers: "e\n")
+    expect outcome.stderr.starts_with("pivotal: the editor exited with code 1, so nothing was")
+    expect prices_in(outcome) == "10.02 10.03"
+
+    draft = outcome.stderr.lines()[1].trim_prefix("pivotal: what you saved is in ")
+    expect read_file(draft) is some(text) and text.contains("#S2")
+    expect explore_acme(["S2>S2>fail"]).exit_code == 1
+  })
+}
+
+test "without an editor, it says how to name one" with scenarios {
+  with_tool(() => {
+    outcome = run_command("orders.csv ACME -r 10")
+    expect outcome.exit_code == 2
+    expect outcome.stderr == "pivotal: set VISUAL or EDITOR to your editor, or pass --no-edit\n"
   })
 }

@@ -13,5 +13,26 @@ ACME,B2,buy,200,10.01,09:02
 ACME,S1,sell,500,10.00,09:03
 END
 
-"$PROGRAM" orders.csv ACME --reference 10 > out
+"$PROGRAM" orders.csv ACME --reference 10 --no-edit > out
 expect_text out 'ACME opens at 10.02'
+
+# The editor is a real program here. It deletes B2 the first time, and B1 the second.
+cat > editor <<'END'
+#!/bin/sh
+if grep -q '^B2 ' "$1"; then id=B2; else id=B1; fi
+grep -v "^$id " "$1" > edited && cat edited > "$1"
+END
+chmod +x editor
+mkdir drafts
+cp orders.csv before.csv
+
+printf 'e\nq\n' | TMPDIR="$PWD/drafts" VISUAL=./editor "$PROGRAM" orders.csv ACME -r 10 > out 2> err
+expect_text out 'ACME opens at 10.00'
+expect_text out 'ACME has no opening price'
+cmp before.csv orders.csv
+rmdir drafts  # This fails if a temporary file was left behind.
+
+code=0
+VISUAL=./missing "$PROGRAM" orders.csv ACME -r 10 < /dev/null > out 2> err || code=$?
+[ "$code" = 1 ]
+expect_text err 'nothing was recomputed'

@@ -1,0 +1,95 @@
+// Opens the book in the analyst's editor, and recomputes after each edit until they quit.
+import exec
+import io
+import system
+import user
+import ./auctions { Auction }
+import ./entries { Mistakes }
+import ./order_table { read_table, write_table }
+import ./report { Stock, report }
+
+pub data NoEditor {}
+
+type Choice = edit_again | reset | quit
+
+// Returns false if the analyst quit after an edit that gave no results.
+pub fn explore(original: Auction, stock: Stock) -> Bool {
+  io.write_stdout("== Original book ==\n{report(original, stock)}")
+
+  // This is the text as it was last saved, so the analyst's comments and mistakes are still there.
+  var table = write_table(original.orders, stock), scenario_count = 0
+  loop {
+    scenario = if edit_table(edit table) { recompute(table, stock) } else { none }
+    if scenario is some(auction) {
+      scenario_count += 1
+      io.write_stdout("\n== Scenario {scenario_count} ==\n{report(auction, stock)}")
+    }
+
+    match ask_what_next() {
+      :edit_again => {}
+      :reset => table = write_table(original.orders, stock)
+      :quit => return scenario is not none
+    }
+  }
+}
+
+// Returns false, and leaves the table as it was, if the editor didn't end normally.
+fn edit_table(edit table: Text) -> Bool {
+  outcome = user.any_editor(table, io.temp_folder(), ".txt") catch e {
+    Log.line("pivotal: can't use a temporary file for the table: {e}")
+    return false
+  }
+
+  match outcome {
+    :saved(text) => {
+      table = text
+      return true
+    }
+    :no_editor => fail NoEditor {}
+    :failed(status) => Log.line("pivotal: the editor {ending(status)}, so nothing was recomputed")
+    :draft_left(draft, status) => {
+      Log.line("pivotal: the editor {ending(status)}, so nothing was recomputed")
+      Log.line("pivotal: what you saved is in {system.unquoted_line(draft.display())}")
+    }
+  }
+
+  false
+}
+
+fn ending(status: exec.ExitStatus) -> LogLine {
+  match status {
+    :exited(code) => "exited with code {code}"
+    :killed(signal) => "was stopped by signal {signal}"
+    else => "couldn't be run"
+  }
+}
+
+fn recompute(table: Str, stock: Stock) -> Auction? {
+  orders = read_table(table, stock.tick) catch Mistakes(mistakes) {
+    for mistake in mistakes.all {
+      Log.line("pivotal: line {mistake.line}: {system.unquoted_line(mistake.message)}")
+    }
+
+    Log.line("pivotal: nothing was recomputed. Edit again to correct the table.")
+    return none
+  }
+
+  Auction.run(orders, stock.reference)
+}
+
+fn ask_what_next() -> Choice {
+  loop {
+    _ = Stderr.write("\n[E]dit again, [r]eset to the original book and edit, or [q]uit? ")
+    answer = io.read_stdin_line(system.no_limit) else {
+      io.print_error("")  // The input has ended, so no Enter has finished the prompt's line.
+      return :quit
+    }
+
+    match answer.utf8_lossy().trim().lower_ascii() {
+      "" | "e" | "edit" => return :edit_again
+      "r" | "reset" => return :reset
+      "q" | "quit" => return :quit
+      else => {}
+    }
+  }
+}
