@@ -48,7 +48,7 @@ fn load_book(file: Path, stock: Stock) -> List<Order> {
 }
 
 // Returns the exit code.
-fn run(original: Auction, stock: Stock, no_edit: Bool) -> u8 {
+fn run(take original: Auction, stock: Stock, no_edit: Bool) -> u8 {
   if no_edit {
     io.write_stdout(report(original, stock))
     return 0

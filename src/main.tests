@@ -105,6 +105,8 @@ test "each edit builds on the last, until a reset" with scenarios {
     expect outcome.exit_code == 0
     expect outcome.stdout.starts_with("== Original book ==\n{acme_report}\n== Scenario 1 ==\n")
     expect prices_in(outcome) == "10.02 10.03 10.04 10.02"
+    expect outcome.stdout.lines().filter_map(line => line.strip_prefix("Changes from "))
+      == ["Original book", "Scenario 1", "Original book"]
   })
 }
 

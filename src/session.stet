@@ -4,31 +4,35 @@ import io
 import system
 import user
 import ./auctions { Auction }
+import ./comparison { History }
 import ./entries { Mistakes }
 import ./order_table { read_table, write_table }
-import ./report { Stock, report }
+import ./report { Stock }
 
 pub data NoEditor {}
 
 type Choice = edit_again | reset | quit
 
 // Returns false if the analyst quit after an edit that gave no results.
-pub fn explore(original: Auction, stock: Stock) -> Bool {
-  io.write_stdout("== Original book ==\n{report(original, stock)}")
+pub fn explore(take original: Auction, stock: Stock) -> Bool {
+  original_table = write_table(original.orders, stock)
+  var history = History.new(original, stock)
+  io.write_stdout(history.original_report())
 
   // This is the text as it was last saved, so the analyst's comments and mistakes are still there.
-  var table = write_table(original.orders, stock), scenario_count = 0
+  var table = copy original_table
   loop {
     scenario = if edit_table(edit table) { recompute(table, stock) } else { none }
-    if scenario is some(auction) {
-      scenario_count += 1
-      io.write_stdout("\n== Scenario {scenario_count} ==\n{report(auction, stock)}")
-    }
+    has_results = scenario is not none
+    if take scenario is some(auction) { io.write_stdout("\n{history.add(auction)}") }
 
     match ask_what_next() {
       :edit_again => {}
-      :reset => table = write_table(original.orders, stock)
-      :quit => return scenario is not none
+      :reset => {
+        table = copy original_table
+        history.reset()
+      }
+      :quit => return has_results
     }
   }
 }

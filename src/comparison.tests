@@ -1,0 +1,53 @@
+import ./samples { buy, sell }
+
+fn run(orders: [Order]) -> Auction { Auction.run(orders, reference: 10) }
+
+fn original_orders() -> List<Order> {
+  [buy("a", 100, 12), buy("b", 50, 10), sell("c", 100, 10), sell("far", 10, 99)]
+}
+
+fn new_history() -> History {
+  History.new(run(original_orders()), Stock { symbol: "X", tick: 1, reference: 10 })
+}
+
+test "a scenario lists its edits and their effects, and leaves out the other orders" {
+  var history = new_history()
+  text =
+    history.add(run([buy("a", 100, 13), sell("c", 100, 10), sell("far", 10, 99), sell("d", 30, 9)]))
+  expect text.starts_with("== Scenario 1 ==\nX opens at 10 ")
+  expect text.ends_with("""
+    Changes from Original book
+    id  edit            filled     pivotal
+    a   limit 12 -> 13  100        yes
+    b   deleted         0          yes -> no
+    c                   100 -> 70  yes -> no
+    d   added           0 -> 30    no
+
+    So far         price  volume   imbalance  pivotal
+    Original book     11     100        none        3
+    Scenario 1        10     100  30 to sell        1
+
+    """)
+}
+
+test "each part of an order that was edited is named" {
+  expect edit_text(buy("a", 1, 2), sell("a", 3, 4, time: 5_000_000_000), tick: 1)
+    == "buy -> sell, shares 1 -> 3, limit 2 -> 4, time 00:00:00 -> 00:00:05"
+}
+
+test "a scenario is compared with the last one, or with the original after a reset" {
+  var history = new_history()
+  expect history.add(run([])).contains("\nChanges from Original book\n")
+  expect history.add(run([])).contains("\nNo changes from Scenario 1.\n")
+
+  history.reset()
+  text = history.add(run(original_orders()))
+  expect text.contains("\nNo changes from Original book.\n")
+  expect text.ends_with("""
+    Original book        11     100       none        3
+    Scenario 1     no price       0       none        0
+    Scenario 2     no price       0       none        0
+    Scenario 3           11     100       none        3
+
+    """)
+}
