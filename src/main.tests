@@ -120,7 +120,7 @@ test "an added order takes part, and the end of the input quits" with scenarios 
 test "a table with a mistake gives no results, and reopens as it was saved" with scenarios {
   with_tool(() => {
     outcome = explore_acme(["9.98>9.9x", "9.9x>10.05"], answers: "e\n")
-    expect outcome.stderr.contains("pivotal: line 7: the limit must be a price, not \"9.9x\"\n")
+    expect outcome.stderr.contains("pivotal: line 8: the limit must be a price, not \"9.9x\"\n")
     expect outcome.exit_code == 0 and prices_in(outcome) == "10.02 10.03"
 
     abandoned = explore_acme(["9.98>9.9x"], answers: "q\n")

@@ -1,21 +1,26 @@
 // The table of orders that the analyst edits.
 import unicode
+import ./auctions { Auction }
 import ./entries { Collector, Entry }
 import ./notation { Tick, amount_text, price_text, time_text }
 import ./orders { Order }
-import ./report { Stock }
+import ./report { Stock, opening_text }
 
-// Keeps the book's order, since that decides between orders with the same limit and time.
-pub fn write_table(orders: [Order], stock: Stock) -> Text {
+// Keeps the book's order, since that decides between orders with the same limit and time. The
+// comments stay in the table through later edits, so they say which book they're about.
+pub fn write_table(original: Auction, stock: Stock) -> Text {
   var rows: List<List<Text>> = [["# id", "side", "shares", "limit", "time"]]
-  for order in orders {
+  for order in original.orders {
     limit = price_text(order.limit, stock.tick)
     rows.push([order.id, order.side.name, "{order.shares}", limit, time_text(order.time)])
   }
 
+  for pivot in original.pivots { rows[pivot.at + 1].push("# pivotal in the original book") }
+
   reference = price_text(stock.reference, stock.tick)
   preamble = """
     # {stock.symbol}: reference price {reference}, tick {amount_text(stock.tick)}
+    # The original book opens at {opening_text(original.price, stock.tick)}.
     # Delete, add or change orders, then save and close the editor to recompute.
     # Columns needn't line up. A word that starts with # begins a comment.
     """

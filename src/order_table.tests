@@ -1,31 +1,37 @@
 import ./entries { Mistake, Mistakes }
 import ./samples { SmallOrder, book_of, buy, sell }
 
-fn acme() -> Stock { Stock { symbol: "ACME", tick: 0.01, reference: 1000 } }
+fn table_of(orders: [Order]) -> Text {
+  stock = Stock { symbol: "ACME", tick: 0.01, reference: 1000 }
+  write_table(Auction.run(orders, stock.reference), stock)
+}
 
-test "the table has a line for each order" {
-  expect write_table([buy("B1", 1500, 1005), sell("S#1", 20, 998, time: 1000)], acme()) == """
+test "the table has a line for each order, and marks the pivotal ones" {
+  orders = [buy("B1", 1500, 1005), sell("S#1", 20, 998, time: 1000), sell("S2", 5, 1100)]
+  expect table_of(orders) == """
     # ACME: reference price 10.00, tick 0.01
+    # The original book opens at 10.00.
     # Delete, add or change orders, then save and close the editor to recompute.
     # Columns needn't line up. A word that starts with # begins a comment.
 
     # id  side  shares  limit  time
-    B1    buy     1500  10.05  00:00:00
-    S#1   sell      20   9.98  00:00:00.000001
+    B1    buy     1500  10.05  00:00:00         # pivotal in the original book
+    S#1   sell      20   9.98  00:00:00.000001  # pivotal in the original book
+    S2    sell       5  11.00  00:00:00
 
     """
 }
 
 test "a table that wasn't edited gives the same book" (drawn: List<SmallOrder>) {
   orders = book_of(drawn)
-  expect read_table(write_table(orders, acme()), tick: 0.01) == orders
+  expect read_table(table_of(orders), tick: 0.01) == orders
 }
 
 test "any id that's accepted survives the table" (id: Text) {
   var collector = Collector.new(tick: 0.01)
   collector.add(1, Entry { id, side: "buy", shares: "1", limit: "1", time: "09:00" })
   orders = collector.finish() catch Mistakes(_) { return }
-  expect read_table(write_table(orders, acme()), tick: 0.01) == orders
+  expect read_table(table_of(orders), tick: 0.01) == orders
 }
 
 test "comments, blank lines, tabs and CR LF are allowed" {

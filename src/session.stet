@@ -15,7 +15,7 @@ type Choice = edit_again | reset | quit
 
 // Returns false if the analyst quit after an edit that gave no results.
 pub fn explore(take original: Auction, stock: Stock) -> Bool {
-  original_table = write_table(original.orders, stock)
+  original_table = write_table(original, stock)
   var history = History.new(original, stock)
   io.write_stdout(history.original_report())
 
