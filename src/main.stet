@@ -75,6 +75,7 @@ fn main() -> u8 {
   run(Auction.run(orders, reference), stock, options.no_edit) catch e {
     match e {
       NoEditor(_) => io.report(2, "pivotal: set VISUAL or EDITOR to your editor, or pass --no-edit")
+      io.Error { reason: :closed, .. } => 141  // The reader has seen enough, as with `| head`.
       io.Error(error) => io.report(3, "pivotal: {error}")
     }
   }

@@ -1,7 +1,7 @@
 // These tests run the real main on a simulated machine.
 import io
 import system
-import server/scenarios { CommandResult, read_file, run_command, write_file }
+import server/scenarios { CommandResult, read_file, run_command, start_command, write_file }
 
 const example: [u8] = embed "../examples/orders.csv"
 
@@ -145,5 +145,13 @@ test "without an editor, it says how to name one" with scenarios {
     outcome = run_command("orders.csv ACME -r 10")
     expect outcome.exit_code == 2
     expect outcome.stderr == "pivotal: set VISUAL or EDITOR to your editor, or pass --no-edit\n"
+  })
+}
+
+test "a reader that goes away ends the tool quietly" with scenarios {
+  with_tool(() => {
+    process = start_command("orders.csv ACME -r 10 --no-edit")
+    process.close_output()
+    expect process.wait_for_exit(1m) == 141 and process.stderr() == ""
   })
 }

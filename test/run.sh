@@ -36,3 +36,9 @@ code=0
 VISUAL=./missing "$PROGRAM" orders.csv ACME -r 10 < /dev/null > out 2> err || code=$?
 [ "$code" = 1 ]
 expect_text err 'nothing was recomputed'
+
+if [ -w /dev/full ]; then
+  code=0
+  "$PROGRAM" orders.csv ACME -r 10 --no-edit > /dev/full 2> err || code=$?
+  [ "$code" = 3 ]
+fi
