@@ -42,6 +42,7 @@ pub type Auction {
 // Runs the auction. Each side's shares have to add up to an Int.
 pub fn Auction.run(take orders: List<Order>, reference: Price) -> Auction {
   claim result.orders == old orders and result.reference == reference
+  claim terminates
 
   book = Book.new(orders)
   price = book.opening_price(reference)

@@ -31,7 +31,7 @@ pub spec fn keeps_priority(fills: [Fill]) -> Bool {
 pub spec fn only_last_is_partial(fills: [Fill]) -> Bool {
   every i, partial in fills {
     every j, other in fills {
-      if partial.is_partial() and j != i and other.shares > 0 {
+      if 0 < partial.shares < partial.order.shares and j != i and other.shares > 0 {
         other.shares == other.order.shares and not outranks(partial.order, other.order)
       }
     }
