@@ -68,10 +68,6 @@ pub proof fn pivotal_means_a_different_price(whole: Auction, rerun: Auction, at:
   claim whole.pivots.any(pivot => pivot.at == at) == (rerun.price != whole.price)
   claim every pivot in whole.pivots { pivot.at != at or pivot.price_without == rerun.price }
 
-  if opens_at(rerun.orders, rerun.reference, whole.price) {
-    opening_is_unique(rerun.orders, rerun.reference, rerun.price, whole.price)
-  }
-
   prove every pivot in whole.pivots {
     if pivot.at == at { pivot.price_without == rerun.price }
   } by {

@@ -62,13 +62,7 @@ pub fn allocate(queue: Queue, opening: Price?, volume: Int) -> List<Fill> {
       left == 0
     }
 
-    invariant keeps_limits(fills, opening)
     invariant left == 0 or every fill in fills { fill.shares == fill.order.shares }
-    invariant every j in 0..at {
-      every i in 0..j {
-        fills[j].shares == 0 or fills[i].shares == fills[i].order.shares
-      }
-    }
 
     shares = min(left, order.shares)
     fills.push(Fill { order, shares })

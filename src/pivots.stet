@@ -1,6 +1,6 @@
 // Finds the orders whose removal alone would move the opening price.
 import ./orders { Order, Price }
-import ./pricing { Book, opening_is_unique, opens_at }
+import ./pricing { Book, opens_at }
 
 // `at` is the order's position in the book.
 pub data Pivot { at: Size, price_without: Price? }
@@ -38,14 +38,7 @@ pub fn find_pivots(book: Book, reference: Price, opening: Price?) -> List<Pivot>
       pivot.at < at and opens_at(book.orders.without(pivot.at), reference, pivot.price_without)
     }
 
-    invariant every later in 0..pivots.size {
-      every earlier in 0..later { pivots[earlier].at < pivots[later].at }
-    }
-
     price_without = book.opening_price(reference, without: at)
-    prove if opens_at(book.orders.without(at), reference, opening) { price_without == opening } by {
-      opening_is_unique(book.orders.without(at), reference, opening, price_without)
-    }
 
     if price_without != opening { pivots.push(Pivot { at, price_without }) }
   }

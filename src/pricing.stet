@@ -107,7 +107,6 @@ fn Book.peak(self, without: Size?) -> Price {
   spec orders = @remaining(without)
   var low: Price = 1, high: Price = Int.max_value()
   while high - low > 1 {
-    invariant low < high
     invariant low == 1 or offered(orders, :buy, low) >= offered(orders, :sell, low)
     invariant high == Int.max_value() or offered(orders, :buy, high) < offered(orders, :sell, high)
 
@@ -185,6 +184,8 @@ proof fn no_dip(orders: [Order], low: Price, middle: Price, high: Price) {
 
   claim not (outscores(orders, low, middle) and outscores(orders, high, middle))
 
+  // The volume is the lesser of two curves that slope opposite ways, and the imbalance is their
+  // gap.
   curves_slope(orders, low, middle)
   curves_slope(orders, middle, high)
 }
