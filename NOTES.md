@@ -14,3 +14,19 @@
 5. An order is reported as pivotal exactly when recomputing without it gives a different price.
 6. The results are for exactly the table that I saved. A line with a mistake is never skipped or guessed at, and doesn't cost me my edits.
 7. My file of orders is never changed.
+
+## Other rules
+- The imbalance at a price is the difference between the shares bid at or above it and the shares offered at or below it.
+- An order's time is only what its row says, so repricing it keeps its time. Times are within one day, as HH:MM or HH:MM:SS with up to nine decimal places.
+- Prices are positive, with up to eight decimal places, and are never rounded. Shares are positive whole numbers, without commas.
+- An id is one printable word that doesn't start with `#`, and is unique within its symbol. Comparisons match orders by id.
+- Symbols and ids are case-sensitive. Sides and column names aren't.
+- The CSV's columns may be in any order, extra ones are ignored, and cells are trimmed. Other symbols' rows only have to be valid CSV and name a symbol.
+- A symbol with no orders in the file is an error. An emptied table is a scenario with no price.
+- The original book's report is printed before the editor first opens.
+- Fills list only the orders that get shares, in priority order. Pivotal orders are in the table's order.
+- A table with mistakes gives no results. Each wrong line is reported, and editing again reopens the table as it was saved.
+- If the editor exits with an error, that edit isn't used. If it had saved a change, the file is kept and its path is printed.
+- A scenario is compared with the last one that gave results, or with the original at first and after a reset.
+- At the prompt, Enter edits again and the end of the input quits. Scenarios aren't kept after quitting.
+- Reports go to standard output, and the prompt and errors to standard error. A closed output pipe ends the program quietly with 141.

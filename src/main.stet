@@ -1,4 +1,4 @@
-// pivotal FILE SYMBOL --reference PRICE
+// pivotal FILE SYMBOL --reference PRICE [--tick PRICE] [--no-edit]
 must be proved
 
 import cli
