@@ -30,6 +30,24 @@ test "a scenario lists its edits and their effects, and leaves out the other ord
     """)
 }
 
+test "an order is listed if all that changed is whether it's pivotal" {
+  var history = new_history()
+  expect history.add(run(original_orders() + [buy("twin", 50, 10)])).contains("""
+    Changes from Original book
+    id    edit   filled  pivotal
+    b            0       yes -> no
+    twin  added  0       no
+
+    """)
+  expect history.add(run(original_orders())).contains("""
+    Changes from Scenario 1
+    id    edit     filled  pivotal
+    b              0       no -> yes
+    twin  deleted  0       no
+
+    """)
+}
+
 test "each part of an order that was edited is named" {
   expect edit_text(buy("a", 1, 2), sell("a", 3, 4, time: 5_000_000_000), tick: 1)
     == "buy -> sell, shares 1 -> 3, limit 2 -> 4, time 00:00:00 -> 00:00:05"

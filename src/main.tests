@@ -117,6 +117,17 @@ test "an added order takes part, and the end of the input quits" with scenarios 
   })
 }
 
+test "a scenario's last tie goes to the stock's reference price, in its own ticks" with scenarios {
+  with_tool(() => {
+    // Every price from 0.4190 to 0.4213 ties, and the new limit isn't a whole number of cents.
+    write_file("edits", "0.4215>0.4213")
+    outcome = run_command("EDITOR=vi orders.csv BOLT -r 0.4207 --tick 0.0001")
+    expect outcome.exit_code == 0
+    expect outcome.stdout.contains("== Scenario 1 ==\nBOLT opens at 0.4207 (reference 0.4207).\n")
+    expect outcome.stdout.contains("\nB1  limit 0.4215 -> 0.4213  ")
+  })
+}
+
 test "a table with a mistake gives no results, and reopens as it was saved" with scenarios {
   with_tool(() => {
     outcome = explore_acme(["9.98>9.9x", "9.9x>10.05"], answers: "e\n")

@@ -16,6 +16,12 @@ test "only the symbol's rows are read" {
     == [buy("b", 100, 1005, time: 1_000_000_000), sell("s", 7, 900)]
 }
 
+test "a symbol that's nearly the same is another stock" {
+  other = each("ACMEW", "ACME.B", "ACME B", "XACME", "ACM", "CME", "acme")
+  rows = "{other},x,buy,1,1,00:00\n ACME ,b,buy,2,1,00:00\n{other},b,no,valid,cells,here\n"
+  expect read_book("{header}{rows}", "ACME", tick: 0.01) == [buy("b", 2, 100)]
+}
+
 test "columns are found by name, as a spreadsheet writes them" {
   text = "\u{feff}Time, Limit,Desk,Shares,Side,ID,Symbol\r\n00:00, 1.5,\"a, b\",3,SELL,s,ACME\r\n"
   expect read_book(text, "ACME", tick: 0.01) == [sell("s", 3, 150)]
