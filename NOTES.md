@@ -26,6 +26,7 @@
 - The original book's report is printed before the editor first opens.
 - Fills list only the orders that get shares, in priority order. Pivotal orders are in the table's order.
 - A table with mistakes gives no results. Each wrong line is reported, and editing again reopens the table as it was saved.
+- The table's lines end with LF or CR LF. A carriage return inside a line is a mistake, even in a comment.
 - If the editor exits with an error, that edit isn't used. If it had saved a change, the file is kept and its path is printed.
 - A scenario is compared with the last one that gave results, or with the original at first and after a reset.
 - At the prompt, Enter edits again and the end of the input quits. Scenarios aren't kept after quitting.

@@ -30,6 +30,12 @@ pub fn write_table(original: Auction, stock: Stock) -> Text {
 pub fn read_table(text: Str, tick: Tick) -> List<Order> {
   var collector = Collector.new(tick)
   for index, line in text.lines() {
+    // Some editors show this as the end of a line, so a comment could hide the orders after it.
+    if line.trim().has('\r') {
+      collector.reject(index + 1, "a carriage return is inside it. End lines with LF or CR LF")
+      continue
+    }
+
     words = line.words().list()
     cells = words[..words.find_where(word => word.starts_with("#")) else words.size]
     match cells {

@@ -40,6 +40,15 @@ test "comments, blank lines, tabs and CR LF are allowed" {
   expect read_table("", tick: 0.01).is_empty()
 }
 
+test "a comment can't hide the orders after a lone carriage return" {
+  text = each(
+    table_of([buy("a", 1, 1000), sell("b", 1, 1000)]).replace("\n", "\r"),
+    "a buy 1 10 09:00 # first\rb sell 1 10 09:00\n",
+  )
+  message = "a carriage return is inside it. End lines with LF or CR LF"
+  expect read_table(text, tick: 0.01) fails Mistakes { all: [Mistake { line: 1, message }] }
+}
+
 test "each wrong line is reported by its number" {
   text = "# a comment\na buy 1 10\n\nb buy 1 10 09:00 extra\nc buy -1 10 09:00\nd buy 1 10 09:00"
   expect read_table(text, tick: 0.01) fails Mistakes {
