@@ -10,7 +10,7 @@ import ./entries { Mistakes }
 import ./notation { Amount, Tick, amount_text, to_ticks }
 import ./order_file { read_book }
 import ./orders { Order }
-import ./report { Stock, report }
+import ./report { Stock, Symbol, report }
 import ./session { NoEditor, explore }
 
 // The program changes no file but the editor's temporary one.
@@ -19,7 +19,7 @@ claim never uses files except [files.read, user.any_editor]
 // Opens a stock's auction book in your editor, and shows which orders set the opening price.
 data Options {
   file: cli.File,     // a CSV file with the columns symbol, id, side, shares, limit and time
-  symbol: Text,       // the stock whose book to open
+  symbol: Symbol,     // the stock whose book to open
   reference: Amount,  // the price that breaks the last tie, such as the previous close
   tick: Tick = 0.01,  // the step from one price to the next
   no_edit: Bool,      // report on the book as it is, without opening an editor

@@ -99,6 +99,15 @@ test "bad input is refused" with scenarios {
   })
 }
 
+test "a symbol can't bring an order of its own into the table" with scenarios {
+  with_tool(() => {
+    symbol = "X\nz buy 9 9 09:00 #"
+    write_file("odd.csv", "symbol,id,side,shares,limit,time\n\"{symbol}\",a,buy,5,2,09:00\n")
+    expect refusal("odd.csv '{symbol}' -r 1 --no-edit")
+      == "pivotal: SYMBOL: can't contain control characters (see --help)\n"
+  })
+}
+
 test "each edit builds on the last, until a reset" with scenarios {
   with_tool(() => {
     outcome = explore_acme(["S1 >#S1 ", "S3 >#S3 ", "10.05>10.01"], answers: "\nwhat\nR\nq\n")

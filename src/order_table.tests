@@ -1,4 +1,5 @@
 import ./entries { Mistake, Mistakes }
+import ./report { Symbol }
 import ./samples { SmallOrder, book_of, buy, sell }
 
 fn table_of(orders: [Order]) -> Text {
@@ -32,6 +33,12 @@ test "any id that's accepted survives the table" (id: Text) {
   collector.add(1, Entry { id, side: "buy", shares: "1", limit: "1", time: "09:00" })
   orders = collector.finish() catch Mistakes(_) { return }
   expect read_table(table_of(orders), tick: 0.01) == orders
+}
+
+test "no symbol changes the table's orders" (symbol: Symbol) {
+  stock = Stock { symbol, tick: 0.01, reference: 1000 }
+  orders = [buy("a", 1, 1000)]
+  expect read_table(write_table(Auction.run(orders, 1000), stock), tick: 0.01) == orders
 }
 
 test "comments, blank lines, tabs and CR LF are allowed" {

@@ -4,7 +4,10 @@ import ./auctions { Auction }
 import ./notation { Tick, price_text, time_text }
 import ./orders { Order, Price }
 
-pub data Stock { symbol: Text, tick: Tick, reference: Price }
+// The table's first comment names the symbol, so a line break in one could add an order.
+pub type Symbol = Text where not it.has_controls(), "can't contain control characters"
+
+pub data Stock { symbol: Symbol, tick: Tick, reference: Price }
 
 const order_headings: List<Text> = ["id", "side", "shares", "limit", "time"]
 const alignments: List<unicode.Align> = [:left, :left, :right, :right, :left, :right]
