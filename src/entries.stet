@@ -1,25 +1,52 @@
 // Turns rows of text into orders. The file of orders and the edited table both come through here.
 import ./notation { Amount, Tick, amount_text, parse_time, to_ticks }
-import ./orders { Order, Shares, Side }
+import ./orders { Order, Shares, Side, is_valid_book }
 
 // One order, as it was written.
 pub data Entry { id: Str, side: Str, shares: Str, limit: Str, time: Str }
+
+// The order is exactly what the entry's cells say, with its limit counted in ticks.
+pub spec fn Entry.says(self, order: Order, tick: Tick) -> Bool {
+  @id == order.id
+    and @side.lower_ascii() == order.side.name
+    and @shares.to_int() == order.shares
+    and Amount.read(@limit) is some(amount)
+    and amount.units == order.limit * tick.units
+    and parse_time(@time) == order.time
+}
 
 pub data Mistake { line: Int, message: Text }
 pub data Mistakes { all: List<Mistake> }
 
 // Collects a book's orders, and every mistake among them.
 pub type Collector {
-  tick: Tick,
-  orders: List<Order> = [],
-  mistakes: List<Mistake> = [],
+  pub readonly tick: Tick,
+  pub readonly orders: List<Order> = [],
+  pub readonly mistakes: List<Mistake> = [],
   line_by_id: Map<Text, Int> = Map(),
   total_shares: Int = 0,
 }
+  claim @orders.all_distinct(order => order.id)
+  claim every order in @orders { @line_by_id.has(order.id) }
+  claim @total_shares == @orders.sum(order => order.shares)
 
-pub fn Collector.new(tick: Tick) -> Collector { Collector { tick } }
+pub fn Collector.new(tick: Tick) -> Collector {
+  claim result.tick == tick and result.orders.is_empty() and result.mistakes.is_empty()
+
+  Collector { tick }
+}
 
 pub fn Collector.add(edit self, line: Int, entry: Entry) {
+  claim @tick == old @tick
+
+  // An entry is never skipped. Either its order is added, or there's a mistake to report.
+  claim if @mistakes.is_empty() {
+    (old @mistakes).is_empty()
+      and @orders.last() is some(order)
+      and @orders == old @orders + [order]
+      and entry.says(order, @tick)
+  }
+
   order = parse_order(line, entry, @tick) catch mistake {
     @mistakes.push(mistake)
     return
@@ -37,16 +64,26 @@ pub fn Collector.add(edit self, line: Int, entry: Entry) {
 }
 
 pub fn Collector.reject(edit self, line: Int, message: Str) {
+  claim @tick == old @tick and not @mistakes.is_empty()
+
   @mistakes.push(Mistake { line, message })
 }
 
 // Returns the orders only if every row was right, since a missing one could move the price.
 pub fn Collector.finish(take self) -> List<Order> {
+  claim succeeds == (old @mistakes).is_empty()
+  claim if succeeds { result == old @orders and is_valid_book(result) }
+
   if not @mistakes.is_empty() { fail Mistakes { all: @mistakes } }
   @orders
 }
 
 fn parse_order(line: Int, entry: Entry, tick: Tick) -> Order {
+  claim if succeeds { entry.says(result, tick) and is_id(entry.id) }
+  claim every order: Order {
+    if entry.says(order, tick) and is_id(entry.id) { succeeds }
+  }
+
   if not is_id(entry.id) {
     fail wrong_cell(line, "id", entry.id, "one printable word that doesn't start with #")
   }

@@ -10,6 +10,9 @@ pub type Tick = Amount where it > 0, "must be more than 0"
 // Returns the amount in ticks, or none if it isn't a positive, whole number of them.
 pub fn to_ticks(amount: Amount, tick: Tick) -> Price? {
   claim if result is some(price) { price * tick.units == amount.units }
+  claim every price: Price {
+    if price * tick.units == amount.units { result == price }
+  }
 
   if amount.units % tick.units != 0 { return none }
   Price.of(amount.units / tick.units)
@@ -32,11 +35,22 @@ const nanos_per_second = 1_000_000_000
 // Reads HH:MM, or HH:MM:SS with up to nine decimal places. TimeOfDay alone would drop the places
 // after the third, and so put orders in the wrong sequence.
 pub fn parse_time(text: Str) -> Time? {
+  claim never panics
+
   (clock, fraction) = text.cut('.')
   whole_seconds = (try time.TimeOfDay.parse(clock)).ms_since_midnight() / 1000
   digits = fraction else return Time(whole_seconds * nanos_per_second)
   if clock.count(":") != 2 or digits.size > 9 { return none }
+  proof digits_fit(digits.bytes)
+  proof power_of_sum(10, digits.size, 9 - digits.size)
   Time(whole_seconds * nanos_per_second + (try digits.parse_digits(10)) * 10.pow(9 - digits.size))
+}
+
+// This is why a fraction of a second never carries into the next second.
+proof fn digits_fit(digits: [u8]) {
+  claim if every digit in digits { digit_of(digit) < 10 } {
+    value_of_digits(digits, 10) < 10.power(digits.size)
+  }
 }
 
 pub fn time_text(nanos: Time) -> Text {

@@ -39,3 +39,8 @@ pub spec fn outranks(first: Order, second: Order) -> Bool {
 pub spec fn offered(orders: [Order], side: Side, price: Price) -> Int {
   orders.sum(order => if order.side == side and order.accepts(price) { order.shares } else { 0 })
 }
+
+// No two orders have the same id, and all their shares add up to an Int.
+pub spec fn is_valid_book(orders: [Order]) -> Bool {
+  orders.all_distinct(order => order.id) and orders.sum(order => order.shares) <= Int.max_value()
+}
