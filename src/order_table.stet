@@ -3,7 +3,7 @@ import unicode
 import ./auctions { Auction }
 import ./entries { Collector, Entry }
 import ./notation { Tick, amount_text, price_text, time_text }
-import ./orders { Order }
+import ./orders { Order, is_valid_book }
 import ./report { Stock, opening_text }
 
 // Keeps the book's order, since that decides between orders with the same limit and time. The
@@ -27,9 +27,34 @@ pub fn write_table(original: Auction, stock: Stock) -> Text {
   "{preamble}\n\n{unicode.format_table(rows, [:left, :left, :right, :right])}"
 }
 
+// Each line with anything but a comment on it spells one order, and there are no other orders.
+pub spec fn table_lists(text: Str, tick: Tick, orders: [Order]) -> Bool {
+  lines_list(text.lines(), tick, orders)
+}
+
+spec fn lines_list(lines: [Str], tick: Tick, orders: [Order]) -> Bool {
+  rows = lines.filter(line => line.words().list() is [first, ..] and not first.starts_with("#"))
+  rows.size == orders.size and every at, row in rows { line_says(row, tick, orders[at]) }
+}
+
+spec fn line_says(line: Str, tick: Tick, order: Order) -> Bool {
+  words = line.words().list()
+  words is [id, side, shares, limit, time, ..]
+    and Entry { id, side, shares, limit, time }.says(order, tick)
+    and (words.size == 5 or words[5].starts_with("#"))
+}
+
 pub fn read_table(text: Str, tick: Tick) -> List<Order> {
+  claim if succeeds { table_lists(text, tick, result) and is_valid_book(result) }
+
   var collector = Collector.new(tick)
-  for index, line in text.lines() {
+  lines = text.lines()
+  for index, line in lines {
+    invariant collector.tick == tick
+    invariant if collector.mistakes.is_empty() {
+      lines_list(lines[..index], tick, collector.orders)
+    }
+
     // Some editors show this as the end of a line, so a comment could hide the orders after it.
     if line.trim().has('\r') {
       collector.reject(index + 1, "a carriage return is inside it. End lines with LF or CR LF")
