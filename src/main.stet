@@ -8,13 +8,26 @@ import user
 import ./auctions { Auction }
 import ./entries { Mistakes }
 import ./notation { Amount, Tick, amount_text, to_ticks }
-import ./order_file { read_book }
+import ./order_file { file_lists, read_book }
 import ./orders { Order }
 import ./report { Stock, Symbol, report }
 import ./session { NoEditor, explore }
 
 // The program changes no file but the editor's temporary one.
 claim never uses files except [files.read, user.any_editor]
+
+// The session is about the stock that the command line names, and starts from its book in the file.
+claim before run(original, stock, _) {
+  any cli.read<Options>(_, _, _, _, _) returned options {
+    stock.symbol == options.symbol
+      and stock.tick == options.tick
+      and stock.reference * stock.tick.units == options.reference.units
+      and original.reference == stock.reference
+      and any io.read_text(path, _) returned text {
+        path == options.file.path() and file_lists(text, stock.symbol, stock.tick, original.orders)
+      }
+  }
+}
 
 // Opens a stock's auction book in your editor, and shows which orders set the opening price.
 data Options {
@@ -49,6 +62,9 @@ fn load_book(file: Path, stock: Stock) -> List<Order> {
 
 // Returns the exit code.
 fn run(take original: Auction, stock: Stock, no_edit: Bool) -> u8 {
+  claim before explore(start, explored) { start == old original and explored == stock }
+  claim if no_edit { explore never called }
+
   if no_edit {
     io.write_stdout(report(original, stock))
     return 0

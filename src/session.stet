@@ -6,7 +6,7 @@ import user
 import ./auctions { Auction }
 import ./comparison { History }
 import ./entries { Mistakes }
-import ./order_table { read_table, write_table }
+import ./order_table { read_table, table_lists, write_table }
 import ./report { Stock }
 
 pub data NoEditor {}
@@ -15,6 +15,21 @@ type Choice = edit_again | reset | quit
 
 // Returns false if the analyst quit after an edit that gave no results.
 pub fn explore(take original: Auction, stock: Stock) -> Bool {
+  // A scenario is the auction of exactly the table that was last saved, for this stock.
+  claim before History.add(_, scenario) {
+    last user.any_editor(_, _, _) returned :saved(saved)
+      and table_lists(saved, stock.tick, scenario.orders)
+      and scenario.reference == stock.reference
+  }
+
+  // Editing again reopens what was just saved, even if it had mistakes.
+  claim before user.any_editor(opened, _, _) {
+    if last ask_what_next returned :edit_again
+        and last user.any_editor(_, _, _) returned :saved(saved) {
+      opened == saved
+    }
+  }
+
   original_table = write_table(original, stock)
   var history = History.new(original, stock)
   io.write_stdout(history.original_report())
