@@ -1,6 +1,7 @@
 // Compares each scenario with the book that it was edited from, and with all the earlier ones.
 import unicode
 import ./auctions { Auction }
+import ./fills { Fill }
 import ./notation { Tick, price_text, time_text }
 import ./orders { Order }
 import ./report { Stock, imbalance_text, opening_text, report }
@@ -61,6 +62,13 @@ fn History.summary_table(self) -> Text {
 data Outcome { order: Order, filled: Int, is_pivotal: Bool }
 
 fn outcomes_by_id(auction: Auction) -> Map<Text, Outcome> {
+  claim every fill in auction.buys + auction.sells { result.has(fill.order.id) }
+  claim every id, outcome in result {
+    outcome.order.id == id
+      and (auction.buys + auction.sells).has(Fill { order: outcome.order, shares: outcome.filled })
+      and outcome.is_pivotal == any pivot in auction.pivots { auction.orders[pivot.at].id == id }
+  }
+
   pivotal = Set.of(auction.pivots.map(pivot => copy auction.orders[pivot.at].id))
   Map.of(auction.buys + auction.sells, fill => {
     id = fill.order.id
@@ -68,17 +76,28 @@ fn outcomes_by_id(auction: Auction) -> Map<Text, Outcome> {
   })
 }
 
-// Lists each order that was edited, or whose fill or pivotal status changed.
+// Returns the id of each order that was edited, or whose fill or pivotal status changed.
+fn changed_ids(before: Map<Text, Outcome>, after: Map<Text, Outcome>) -> List<Text> {
+  claim every id: Text { result.has(id) == (before.get(id) != after.get(id)) }
+
+  var ids = List<Text>()
+  for id, was in before {
+    if after.get(id) != was { ids.push(id) }
+  }
+
+  for id, _ in after {
+    if not before.has(id) { ids.push(id) }
+  }
+
+  ids
+}
+
 fn changes_section(earlier_name: Str, earlier: Auction, later: Auction, tick: Tick) -> Text {
   before = outcomes_by_id(earlier)
   after = outcomes_by_id(later)
   var rows: List<List<Text>> = [["id", "edit", "filled", "pivotal"]]
-  for id, was in before {
-    if after.get(id) != was { rows.push(change_row(id, was, after.get(id), tick)) }
-  }
-
-  for id, now in after {
-    if not before.has(id) { rows.push(change_row(id, none, now, tick)) }
+  for id in changed_ids(before, after) {
+    rows.push(change_row(id, before.get(id), after.get(id), tick))
   }
 
   if rows.size == 1 { return "No changes from {earlier_name}.\n" }
