@@ -1,7 +1,7 @@
 // The outcome of an auction. The spec's rules are claims on its type, so no code can build or show
 // an outcome that breaks one.
-import ./fills { Fill, allocate, keeps_limits, keeps_priority, only_last_is_partial }
-import ./orders { Order, Price, offered }
+import ./fills { Fill, allocate, fills_in_turn, keeps_limits, keeps_priority, only_last_is_partial }
+import ./orders { Order, Price, keeps_row_order, offered }
 import ./pivots { Pivot, find_pivots, lists_pivots }
 import ./pricing { Book, Depth, opening_is_unique, opens_at }
 
@@ -34,6 +34,9 @@ pub type Auction {
   claim keeps_limits(@buys, @price) and keeps_limits(@sells, @price)
   // Nobody jumps the queue.
   claim keeps_priority(@buys) and keeps_priority(@sells)
+  // Between orders with the same limit and time, the one that's higher in the book goes first.
+  claim keeps_row_order(@buys.map(fill => fill.order), @orders, :buy) and fills_in_turn(@buys)
+  claim keeps_row_order(@sells.map(fill => fill.order), @orders, :sell) and fills_in_turn(@sells)
   // At most one order on a side is partly filled, and it's the last to get shares.
   claim only_last_is_partial(@buys) and only_last_is_partial(@sells)
   // The pivotal orders are all listed, and no others are.

@@ -26,6 +26,15 @@ pub spec fn keeps_priority(fills: [Fill]) -> Bool {
   }
 }
 
+// An order only gets shares if every order that's listed before it is filled in full.
+pub spec fn fills_in_turn(fills: [Fill]) -> Bool {
+  every later in 0..fills.size {
+    every earlier in 0..later {
+      fills[later].shares == 0 or fills[earlier].shares == fills[earlier].order.shares
+    }
+  }
+}
+
 // At most one order is partly filled. Of those that get shares, it has the worst limit, and the
 // latest time at that limit.
 pub spec fn only_last_is_partial(fills: [Fill]) -> Bool {
@@ -50,6 +59,7 @@ pub fn allocate(queue: Queue, opening: Price?, volume: Int) -> List<Fill> {
   claim result.sum(fill => fill.shares) == volume
   claim keeps_limits(result, opening)
   claim keeps_priority(result)
+  claim fills_in_turn(result)
   claim only_last_is_partial(result)
 
   var fills = List<Fill>(), left = volume

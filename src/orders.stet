@@ -44,3 +44,8 @@ pub spec fn offered(orders: [Order], side: Side, price: Price) -> Int {
 pub spec fn is_valid_book(orders: [Order]) -> Bool {
   orders.all_distinct(order => order.id) and orders.sum(order => order.shares) <= Int.max_value()
 }
+
+// `queued` has the book's orders for one side, and those that tie are still in the book's order.
+pub spec fn keeps_row_order(queued: [Order], book: [Order], side: Side) -> Bool {
+  keeps_ties(queued, book.filter(order => order.side == side), (a, b) => outranks(a, b))
+}

@@ -1,6 +1,6 @@
 // Finds the opening price. It reads a book through its queues, so it can also price the book
 // without one of its orders, and needn't sort again.
-import ./orders { Order, Price, offered }
+import ./orders { Order, Price, keeps_row_order, offered }
 import ./queues { Queue }
 
 // The shares that would trade at a price.
@@ -55,6 +55,8 @@ pub type Book {
   claim @buys.side == :buy and @sells.side == :sell
   claim is_permutation(@buys.orders, @orders.filter(order => order.side == :buy))
   claim is_permutation(@sells.orders, @orders.filter(order => order.side == :sell))
+  claim keeps_row_order(@buys.orders, @orders, :buy)
+    and keeps_row_order(@sells.orders, @orders, :sell)
   claim every price: Price {
     offered(@buys.orders, :buy, price) == offered(@orders, :buy, price)
   }

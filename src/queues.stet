@@ -1,5 +1,5 @@
 // One side of a book, in the order in which it's filled.
-import ./orders { Order, Price, Side, offered, outranks }
+import ./orders { Order, Price, Side, keeps_row_order, offered, outranks }
 
 pub type Queue {
   pub readonly side: Side,
@@ -21,6 +21,7 @@ pub type Queue {
 pub fn Queue.new(book: [Order], side: Side) -> Queue {
   claim result.side == side
   claim is_permutation(result.orders, book.filter(order => order.side == side))
+  claim keeps_row_order(result.orders, book, side)
   claim every price: Price {
     offered(result.orders, side, price) == offered(book, side, price)
   }
