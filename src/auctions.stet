@@ -1,7 +1,7 @@
 // The outcome of an auction. The spec's rules are claims on its type, so no code can build or show
 // an outcome that breaks one.
 import ./fills { Fill, allocate, fills_in_turn, keeps_limits, keeps_priority, only_last_is_partial }
-import ./orders { Order, Price, keeps_row_order, offered }
+import ./orders { Order, Price, is_valid_book, keeps_row_order, offered }
 import ./pivots { Pivot, find_pivots, lists_pivots }
 import ./pricing { Book, Depth, opening_is_unique, opens_at }
 
@@ -16,6 +16,8 @@ pub type Auction {
   pub readonly sells: List<Fill>,
   pub readonly pivots: List<Pivot>,
 }
+  // An id names just one order, so comparisons can match orders by id.
+  claim is_valid_book(@orders)
   // The price executes the most shares, and then has the smallest imbalance, and then is nearest to
   // the reference price.
   claim opens_at(@orders, @reference, @price)
@@ -42,10 +44,11 @@ pub type Auction {
   // The pivotal orders are all listed, and no others are.
   claim lists_pivots(@orders, @reference, @price, @pivots)
 
-// Runs the auction. Each side's shares have to add up to an Int.
 pub fn Auction.run(take orders: List<Order>, reference: Price) -> Auction {
+  proved require is_valid_book(orders)
   claim result.orders == old orders and result.reference == reference
   claim terminates
+  claim never panics
 
   book = Book.new(orders)
   price = book.opening_price(reference)

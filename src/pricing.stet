@@ -78,6 +78,8 @@ pub spec fn Book.remaining(self, without: Size?) -> [Order] {
 }
 
 pub fn Book.depth(self, price: Price, without: Size? = none) -> Depth {
+  proved require if without is some(at) { at < @orders.size }
+  claim never panics
   claim result.demand == offered(@remaining(without), :buy, price)
   claim result.supply == offered(@remaining(without), :sell, price)
 
@@ -89,11 +91,14 @@ pub fn Book.depth(self, price: Price, without: Size? = none) -> Depth {
     }
   }
 
+  prove demand == offered(@remaining(without), :buy, price) and demand >= 0
+  prove supply == offered(@remaining(without), :sell, price) and supply >= 0
   Depth { demand, supply }
 }
 
 // Returns the opening price, leaving out the order at the position `without`.
 pub fn Book.opening_price(self, reference: Price, without: Size? = none) -> Price? {
+  proved require if without is some(at) { at < @orders.size }
   claim opens_at(@remaining(without), reference, result)
 
   peak = @peak(without)
@@ -104,6 +109,7 @@ pub fn Book.opening_price(self, reference: Price, without: Size? = none) -> Pric
 // Returns a price with the best score. As the price rises, demand falls and supply grows. So the
 // score improves until they cross and worsens after that, and is best on one side of the crossing.
 fn Book.peak(self, without: Size?) -> Price {
+  proved require if without is some(at) { at < @orders.size }
   claim every other: Price { not outscores(@remaining(without), other, result) }
 
   spec orders = @remaining(without)
@@ -132,6 +138,7 @@ fn Book.peak(self, without: Size?) -> Price {
 
 // The prices that tie with the peak form an unbroken range. Returns the one nearest the reference.
 fn Book.nearest_tie(self, peak: Price, reference: Price, without: Size?) -> Price {
+  proved require if without is some(at) { at < @orders.size }
   proved require every other: Price { not outscores(@remaining(without), other, peak) }
   claim ties(@remaining(without), result, peak)
   claim every other: Price {
