@@ -2,6 +2,8 @@
 import io
 import system
 import server/scenarios { CommandResult, read_file, run_command, start_command, write_file }
+import ./samples { SmallOrder, SmallPrice, book_of, buy, sell }
+import ./transcript { Market, TickSize, plain_lines }
 
 const example: [u8] = embed "../examples/orders.csv"
 
@@ -173,5 +175,113 @@ test "a reader that goes away ends the tool quietly" with scenarios {
     process = start_command("orders.csv ACME -r 10 --no-edit")
     process.close_output()
     expect process.wait_for_exit(1m) == 141 and process.stderr() == ""
+  })
+}
+
+// Generated sessions. The books are small, so that most edits change the outcome.
+type Drawn = List<SmallOrder> where it.size <= 6
+type Row = Int where 0 <= it <= 7
+type Edit = delete(Row) | rewrite(Row, SmallOrder) | insert(Row, SmallOrder)
+type Ending = saved | saved_with_mistake | editor_failed
+data Round { change: Edit, ending: Ending, then_reset: Bool }
+type Rounds = List<Round> where 1 <= it.size <= 5
+
+fn edited(book: [Order], change: Edit, new_id: Str) -> List<Order> {
+  var orders = copy book
+  match change {
+    :delete(row) => if not book.is_empty() { _ = orders.remove(row % book.size) }
+    :rewrite(row, drawn) => if not book.is_empty() {
+      orders[row % book.size] = Order { ..book_of([drawn])[0], id: book[row % book.size].id }
+    }
+    :insert(row, drawn) =>
+      orders.insert(row % (book.size + 1), Order { ..book_of([drawn])[0], id: new_id })
+  }
+
+  orders
+}
+
+// Keeps the table that it's shown in round N as "shown-N", and saves "save-N" in its place.
+fn replacing_editor(_name: Str) -> u8 {
+  play_next_round() catch e { panic("the fake editor failed: {e}") }
+}
+
+fn play_next_round() -> u8 {
+  var round = 0
+  while io.exists("shown-{round}") { round += 1 }
+  file: Path = "{Env.get("APP_FILE") else panic("user.any_editor names the file here")}"
+  io.save("shown-{round}", io.read(file))
+  io.save(file, io.read("save-{round}"))
+  if io.exists("fail-{round}") { 1 } else { 0 }
+}
+
+// Writes the editor's files for these rounds. Returns the lines that the session should print.
+fn prepare_rounds(market: Market, original: [Order], rounds: [Round]) -> List<Text> {
+  var lines: List<Text> = ["== Original book =="]
+  lines += market.report(original)
+  var summaries: List<Text> = ["So far price volume imbalance pivotal"]
+  summaries.push(market.summary("Original book", original))
+
+  var in_table = copy original, compared = copy original, compared_name = "Original book"
+  for at, round in rounds {
+    book = edited(in_table, round.change, "new{at}")
+    rows = book.map(order => market.cells(order).join(" ")).join("\n")
+    write_file("save-{at}", if round.ending == :saved_with_mistake { "{rows}\noops" } else { rows })
+    if round.ending == :editor_failed { write_file("fail-{at}", "") } else { in_table = book }
+    if round.ending == :saved {
+      name = "Scenario {summaries.size - 1}"
+      summaries.push(market.summary(name, book))
+      lines.push("== {name} ==")
+      lines += market.report(book) + market.changes(compared_name, compared, book) + summaries
+      (compared, compared_name) = (book, name)
+    }
+
+    if round.then_reset {
+      (in_table, compared, compared_name) = (original, original, "Original book")
+    }
+  }
+
+  lines
+}
+
+fn expect_tables_shown(market: Market, original: [Order], rounds: [Round]) {
+  first = read_file("shown-0") else panic("the editor was never opened")
+  rows = plain_lines(first).filter(line => not line.starts_with("#"))
+  expect rows.map(row => copy row.trim_suffix(" # pivotal in the original book"))
+    == original.map(order => market.cells(order).join(" "))
+
+  var expected: Text? = first
+  for at, round in rounds {
+    expect read_file("shown-{at}") == expected
+    if round.ending != :editor_failed { expected = read_file("save-{at}") }
+    if round.then_reset { expected = first }
+  }
+}
+
+test "a whole session prints what the model does" (
+  drawn: Drawn,
+  tick: TickSize,
+  reference: SmallPrice,
+  rounds: Rounds,
+) with scenarios {
+  market = Market { tick, reference }
+  original = book_of(drawn) + [buy("b", 2, 7), sell("s", 2, 3)]
+  var file = "symbol,id,side,shares,limit,time\n"
+  for order in original {
+    for symbol in ["XX", "X", "x"] { file.add("{symbol},{market.cells(order).join(",")}\n") }
+  }
+
+  scenarios.run(main, autostart: false, other_programs: replacing_editor, () => {
+    write_file("orders.csv", file)
+    expected = prepare_rounds(market, original, rounds)
+    answers = rounds[..rounds.size - 1].map(round => if round.then_reset { "r\n" } else { "e\n" })
+    outcome = run_command(
+      "EDITOR=vi orders.csv X -r {market.price_text(reference)} --tick {market.price_text(1)}",
+      input: "{answers.join("")}q\n",
+    )
+
+    expect plain_lines(outcome.stdout) == expected
+    expect outcome.exit_code == if rounds[rounds.size - 1].ending == :saved { 0 } else { 1 }
+    expect read_file("orders.csv") == file
+    expect_tables_shown(market, original, rounds)
   })
 }

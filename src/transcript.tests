@@ -1,0 +1,152 @@
+// What a session should print, worked out from the model. It calls none of the program's code.
+// Columns are one space apart here, since other tests check how they line up.
+import ./model
+import ./orders { Order, Price }
+
+// Each tick, as a count of its last decimal place.
+pub table TickSize | count: Int | places: Int {
+  cent             | 1          | 2
+  basis_point      | 1          | 4
+  finest           | 1          | 8
+  quarter          | 25         | 2
+  five             | 5          | 0
+}
+
+pub data Market { tick: TickSize, reference: Price }
+
+// The model counts lots, so that it stays quick while the printed numbers need commas.
+const lot = 500
+
+fn shares_text(lots: Int) -> Text { (lots * lot).with_commas() }
+
+fn time_text(order: Order) -> Text { "09:00:00.00000000{order.time + 1}" }
+
+pub fn Market.price_text(self, opening: Price?) -> Text {
+  units = (opening else return "no price") * @tick.count
+  if @tick.places == 0 { return "{units}" }
+  one = 10.pow(@tick.places)
+  "{units / one}.{(units % one).zero_pad(@tick.places)}"
+}
+
+// An order as it's written in the file or in the table.
+pub fn Market.cells(self, order: Order) -> List<Text> {
+  [order.id, order.side.name, "{order.shares * lot}", @price_text(order.limit), time_text(order)]
+}
+
+fn Market.row(self, order: Order) -> Text {
+  var cells = @cells(order)
+  cells[2] = shares_text(order.shares)
+  cells.join(" ")
+}
+
+data Outcome { order: Order, filled: Int, is_pivotal: Bool }
+
+// In the order in which they're printed: buys and then sells, each by price, time and row.
+fn Market.outcomes(self, book: [Order]) -> List<Outcome> {
+  filled = model.filled_shares(book, model.opening_price(book, @reference))
+  pivots = model.pivots(book, @reference)
+  outcomes = List.filled_by(book.size, at => {
+    Outcome { order: book[at], filled: filled[at], is_pivotal: pivots.any(pivot => pivot.0 == at) }
+  })
+
+  outcomes.sorted_by(outcome => {
+    order = outcome.order
+    if order.side == :buy { (0, -order.limit, order.time) } else { (1, order.limit, order.time) }
+  })
+}
+
+fn Market.volume(self, book: [Order]) -> Text {
+  shares_text(model.filled_shares(book, model.opening_price(book, @reference)).sum() / 2)
+}
+
+fn Market.imbalance(self, book: [Order]) -> Text {
+  price = model.opening_price(book, @reference) else return "none"
+  bid = book.filter(order => order.side == :buy and order.limit >= price).sum(order => order.shares)
+  ask = book
+    .filter(order => order.side == :sell and order.limit <= price)
+    .sum(order => order.shares)
+  if bid > ask { return "{shares_text(bid - ask)} to buy" }
+  if ask > bid { return "{shares_text(ask - bid)} to sell" }
+  "none"
+}
+
+pub fn Market.report(self, book: [Order]) -> List<Text> {
+  price = model.opening_price(book, @reference)
+    else return ["X has no opening price, since no shares can trade."]
+  traded = @outcomes(book).filter(outcome => outcome.filled > 0)
+  var lines: List<Text> = [
+    "X opens at {@price_text(price)} (reference {@price_text(@reference)}).",
+    "Volume: {@volume(book)} shares. Imbalance: {@imbalance(book)}.",
+    "Fills ({traded.size} of {book.size} orders)",
+    "id side shares limit time filled",
+  ]
+  for outcome in traded {
+    mark = if outcome.filled < outcome.order.shares { " partial" } else { "" }
+    lines.push("{@row(outcome.order)} {shares_text(outcome.filled)}{mark}")
+  }
+
+  pivots = model.pivots(book, @reference)
+  if pivots.is_empty() { return lines + ["No order is pivotal."] }
+  lines += ["Pivotal orders ({pivots.size})", "id side shares limit time price without it"]
+  for (at, without) in pivots { lines.push("{@row(book[at])} {@price_text(without)}") }
+  lines
+}
+
+pub fn Market.summary(self, name: Str, book: [Order]) -> Text {
+  price = @price_text(model.opening_price(book, @reference))
+  "{name} {price} {@volume(book)} {@imbalance(book)} {model.pivots(book, @reference).size}"
+}
+
+pub fn Market.changes(self, earlier_name: Str, earlier: [Order], later: [Order]) -> List<Text> {
+  (before, after) = (@outcomes(earlier), @outcomes(later))
+  var rows = List<Text>()
+  for was in before {
+    match after.first_where(now => now.order.id == was.order.id) {
+      some(now) => if now != was {
+        rows.push(change_row(@edits(was.order, now.order), was, now))
+      }
+      none => rows.push(change_row("deleted", was, absent(was.order)))
+    }
+  }
+
+  for now in after {
+    if earlier.all(order => order.id != now.order.id) {
+      rows.push(change_row("added", absent(now.order), now))
+    }
+  }
+
+  if rows.is_empty() { return ["No changes from {earlier_name}."] }
+  headings: List<Text> = ["Changes from {earlier_name}", "id edit filled pivotal"]
+  headings + rows
+}
+
+fn absent(order: Order) -> Outcome { Outcome { order, filled: 0, is_pivotal: false } }
+
+fn Market.edits(self, was: Order, now: Order) -> Text {
+  (before, after) =
+    (@row(was).words().map(word => copy word), @row(now).words().map(word => copy word))
+  var edits = List<Text>()
+  for at, label in ["", "", "shares ", "limit ", "time "] {
+    if before[at] != after[at] { edits.push("{label}{before[at]} -> {after[at]}") }
+  }
+
+  edits.join(", ")
+}
+
+fn change_row(edits: Str, was: Outcome, now: Outcome) -> Text {
+  var filled = shares_text(was.filled)
+  if now.filled != was.filled { filled.add(" -> {shares_text(now.filled)}") }
+  pivotal = match (was.is_pivotal, now.is_pivotal) {
+    (true, true) => "yes"
+    (true, false) => "yes -> no"
+    (false, true) => "no -> yes"
+    (false, false) => "no"
+  }
+
+  "{was.order.id} {edits} {filled} {pivotal}".words().list().join(" ")
+}
+
+// The lines that aren't blank, with their words one space apart.
+pub fn plain_lines(text: Str) -> List<Text> {
+  text.lines().map(line => line.words().list().join(" ")).filter(line => not line.is_empty())
+}
