@@ -101,6 +101,15 @@ test "bad input is refused" with scenarios {
   })
 }
 
+test "every wrong row of the file is reported" with scenarios {
+  with_tool(() => {
+    write_file("bad.csv", example.utf8_lossy().replace(",sell,300,", ",short,300,"))
+    wrong = `the side must be buy or sell, not "short"`
+    expect refusal("bad.csv ACME -r 10")
+      == "pivotal: bad.csv:3: {wrong}\npivotal: bad.csv:9: {wrong}\n"
+  })
+}
+
 test "a symbol can't bring an order of its own into the table" with scenarios {
   with_tool(() => {
     symbol = "X\nz buy 9 9 09:00 #"
@@ -147,6 +156,39 @@ test "a table with a mistake gives no results, and reopens as it was saved" with
 
     abandoned = explore_acme(["9.98>9.9x"], answers: "q\n")
     expect abandoned.exit_code == 1 and prices_in(abandoned) == "10.02"
+  })
+}
+
+test "every wrong line of a table is reported, and no earlier success hides that" with scenarios {
+  with_tool(() => {
+    outcome = explore_acme(["S1 >#S1 ", "10.00  09>10.001  09"], answers: "edit\n QUIT \n")
+    wrong = "the limit must be a positive multiple of the tick, 0.01, not \"10.001\""
+    expect outcome.stderr.lines()
+        .filter(line => line.contains("pivotal: line "))
+        .map(line => line.cut_text("pivotal: ").1 else "")
+      == ["line 10: {wrong}", "line 13: {wrong}"]
+    expect outcome.exit_code == 1 and prices_in(outcome) == "10.02 10.03"
+  })
+}
+
+test "an emptied table is a scenario with no price, and a reset brings the book back"
+    with scenarios {
+  scenarios.run(main, autostart: false, other_programs: replacing_editor, () => {
+    write_file("orders.csv", example)
+    write_file("save-0", "")
+    write_file("save-1", "# nothing here")
+    outcome = run_command("EDITOR=vi orders.csv ACME -r 10", input: "reset\n")
+    expect outcome.exit_code == 0
+    expect outcome.stdout.count("ACME has no opening price, since no shares can trade.\n") == 2
+    expect read_file("shown-1") is some(table) and table.contains("B5")
+  })
+}
+
+test "a temporary folder that can't be used gives no results" with scenarios {
+  with_tool(() => {
+    outcome = run_command("EDITOR=vi TMPDIR=missing orders.csv ACME -r 10")
+    expect outcome.stderr.starts_with("pivotal: can't use a temporary file for the table: ")
+    expect outcome.exit_code == 1 and prices_in(outcome) == "10.02"
   })
 }
 

@@ -21,6 +21,8 @@ test "a time keeps all of its decimal places" {
   expect parse_time("00:01") == 60_000_000_000
   expect parse_time("00:00:01.5") == 1_500_000_000
   expect parse_time("23:59:59.999999999") == 86_399_999_999_999
+  expect parse_time("01:02:03.04") == 3_723_040_000_000
+  expect time_text(3_723_000_040_000) == "01:02:03.000040"
   expect time_text(1_500_000_000) == "00:00:01.500"
   expect time_text(60_000_000_000) == "00:01:00"
 }
@@ -28,6 +30,7 @@ test "a time keeps all of its decimal places" {
 test "a malformed time is refused" {
   text = each("", "24:00", "09:60", "09:30.5", "09:30:00.", "09:30:00.-1", "09:30:00.0000000001")
   expect parse_time(text) is none
+  expect parse_time(each("23:59:60", "09:30:00Z", "09:30:00.5Z", "09:30:00.1.2")) is none
 }
 
 test "a time reads back as it was written" (nanos: Time) {

@@ -60,6 +60,11 @@ test "a file that isn't a table of orders is refused" {
   expect mistakes_in("{header}OTHER,\"a,buy,1,10,09:00\nACME,a,buy,1,10,09:00\n").size == 1
 }
 
+test "a file with two columns for the same thing is refused" {
+  expect mistakes_in("symbol,id,side,shares,limit,time, LIMIT\nACME,a,buy,1,10,09:00,11\n").size
+    == 1
+}
+
 test "a damaged file never causes a panic" (position: u16, new_byte: u8?) {
   var bytes = copy "{header}ACME,a,buy,100,10.05,09:00:01.250\n".bytes
   at = Int(position) % bytes.size

@@ -37,6 +37,25 @@ VISUAL=./missing "$PROGRAM" orders.csv ACME -r 10 < /dev/null > out 2> err || co
 [ "$code" = 1 ]
 expect_text err 'nothing was recomputed'
 
+# An editor that's killed after saving gives no results, and what it saved is kept.
+cat > killed <<'END'
+#!/bin/sh
+echo 'half an edit' > "$1"
+kill -KILL $$
+END
+chmod +x killed
+code=0
+TMPDIR="$PWD" VISUAL='exec ./killed' "$PROGRAM" orders.csv ACME -r 10 < /dev/null > out 2> err || code=$?
+[ "$code" = 1 ]
+expect_text err 'the editor was stopped by signal 9, so nothing was recomputed'
+expect_text "$(sed -n 's/^pivotal: what you saved is in //p' err)" 'half an edit'
+
+# An answer that can't be read isn't taken for a wish to quit.
+code=0
+VISUAL=true "$PROGRAM" orders.csv ACME -r 10 < . > out 2> err || code=$?
+[ "$code" = 3 ]
+cmp before.csv orders.csv
+
 if [ -w /dev/full ]; then
   code=0
   "$PROGRAM" orders.csv ACME -r 10 --no-edit > /dev/full 2> err || code=$?
