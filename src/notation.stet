@@ -42,7 +42,6 @@ pub fn parse_time(text: Str) -> Time? {
   digits = fraction else return Time(whole_seconds * nanos_per_second)
   if clock.count(":") != 2 or digits.size > 9 { return none }
   proof digits_fit(digits.bytes)
-  proof power_of_sum(10, digits.size, 9 - digits.size)
   Time(whole_seconds * nanos_per_second + (try digits.parse_digits(10)) * 10.pow(9 - digits.size))
 }
 

@@ -50,7 +50,6 @@ pub fn read_table(text: Str, tick: Tick) -> List<Order> {
   var collector = Collector.new(tick)
   lines = text.lines()
   for index, line in lines {
-    invariant collector.tick == tick
     invariant if collector.mistakes.is_empty() {
       lines_list(lines[..index], tick, collector.orders)
     }

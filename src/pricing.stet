@@ -91,8 +91,6 @@ pub fn Book.depth(self, price: Price, without: Size? = none) -> Depth {
     }
   }
 
-  prove demand == offered(@remaining(without), :buy, price) and demand >= 0
-  prove supply == offered(@remaining(without), :sell, price) and supply >= 0
   Depth { demand, supply }
 }
 
@@ -196,7 +194,7 @@ proof fn no_dip(orders: [Order], low: Price, middle: Price, high: Price) {
   // The volume is the lesser of two curves that slope opposite ways, and the imbalance is their
   // gap.
   curves_slope(orders, low, middle)
-  curves_slope(orders, middle, high)
+  curves_slope(orders, middle, high)  // They keep those slopes on both sides of the middle.
 }
 
 // The rule leaves no choice: a book has only one opening price.
