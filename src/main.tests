@@ -3,7 +3,7 @@ import io
 import system
 import server/scenarios { CommandResult, read_file, run_command, start_command, write_file }
 import ./samples { SmallOrder, SmallPrice, book_of, buy, sell }
-import ./transcript { Market, TickSize, plain_lines }
+import ./transcript { Lot, Market, TickSize, plain_lines }
 
 const example: [u8] = embed "../examples/orders.csv"
 
@@ -161,7 +161,7 @@ test "a table with a mistake gives no results, and reopens as it was saved" with
 
 test "every wrong line of a table is reported, and no earlier success hides that" with scenarios {
   with_tool(() => {
-    outcome = explore_acme(["S1 >#S1 ", "10.00  09>10.001  09"], answers: "edit\n QUIT \n")
+    outcome = explore_acme(["S1 >#S1 ", "10.00  09>10.001  09"], answers: "edit\n QUIT \ne\n")
     wrong = "the limit must be a positive multiple of the tick, 0.01, not \"10.001\""
     expect outcome.stderr.lines()
         .filter(line => line.contains("pivotal: line "))
@@ -302,10 +302,11 @@ fn expect_tables_shown(market: Market, original: [Order], rounds: [Round]) {
 test "a whole session prints what the model does" (
   drawn: Drawn,
   tick: TickSize,
+  lot: Lot,
   reference: SmallPrice,
   rounds: Rounds,
 ) with scenarios {
-  market = Market { tick, reference }
+  market = Market { tick, lot, reference }
   original = book_of(drawn) + [buy("b", 2, 7), sell("s", 2, 3)]
   var file = "symbol,id,side,shares,limit,time\n"
   for order in original {

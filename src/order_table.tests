@@ -1,4 +1,5 @@
 import ./entries { Mistake, Mistakes }
+import ./orders { Price, Shares, Side, Time }
 import ./report { Symbol }
 import ./samples { SmallOrder, book_of, buy, sell }
 
@@ -26,6 +27,17 @@ test "the table has a line for each order, and marks the pivotal ones" {
 test "a table that wasn't edited gives the same book" (drawn: List<SmallOrder>) {
   orders = book_of(drawn)
   expect read_table(table_of(orders), tick: 0.01) == orders
+}
+
+test "an order of any size, limit and time survives the table" (
+  side: Side,
+  shares: Shares,
+  limit: Price,
+  time: Time,
+) {
+  stock = Stock { symbol: "ACME", tick: 0.00000001, reference: limit }
+  orders = [Order { id: "a", side, shares, limit, time }]
+  expect read_table(write_table(Auction.run(orders, limit), stock), stock.tick) == orders
 }
 
 test "any id that's accepted survives the table" (id: Text) {

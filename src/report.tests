@@ -15,6 +15,19 @@ test "an order that all trading depends on leaves no price" {
   expect text.ends_with("b   buy        1  10.00  00:00:00          no price\n")
 }
 
+test "a single share counts as a fill, a shortfall or an imbalance" {
+  text = report_on([buy("b", 2, 1000), sell("s", 1, 1000)])
+  expect text.contains("""
+    Volume: 1 share. Imbalance: 1 to buy.
+
+    Fills (2 of 2 orders)
+    id  side  shares  limit  time      filled
+    b   buy        2  10.00  00:00:00       1  partial
+    s   sell       1  10.00  00:00:00       1
+
+    """)
+}
+
 test "the report says so when no order is pivotal" {
   text = report_on([buy("a", 1, 1000), buy("b", 1, 1000), sell("s", 1, 1000), sell("t", 1, 1000)])
   expect text.contains("Imbalance: none.\n") and text.ends_with("\nNo order is pivotal.\n")

@@ -12,12 +12,15 @@ pub table TickSize | count: Int | places: Int {
   five             | 5          | 0
 }
 
-pub data Market { tick: TickSize, reference: Price }
+// The model counts lots, so that it stays quick even when the printed numbers need commas.
+pub table Lot | shares: Int {
+  single      | 1
+  block       | 500
+}
 
-// The model counts lots, so that it stays quick while the printed numbers need commas.
-const lot = 500
+pub data Market { tick: TickSize, lot: Lot, reference: Price }
 
-fn shares_text(lots: Int) -> Text { (lots * lot).with_commas() }
+fn Market.shares_text(self, lots: Int) -> Text { (lots * @lot.shares).with_commas() }
 
 fn time_text(order: Order) -> Text { "09:00:00.00000000{order.time + 1}" }
 
@@ -30,12 +33,18 @@ pub fn Market.price_text(self, opening: Price?) -> Text {
 
 // An order as it's written in the file or in the table.
 pub fn Market.cells(self, order: Order) -> List<Text> {
-  [order.id, order.side.name, "{order.shares * lot}", @price_text(order.limit), time_text(order)]
+  [
+    order.id,
+    order.side.name,
+    "{order.shares * @lot.shares}",
+    @price_text(order.limit),
+    time_text(order),
+  ]
 }
 
 fn Market.row(self, order: Order) -> Text {
   var cells = @cells(order)
-  cells[2] = shares_text(order.shares)
+  cells[2] = @shares_text(order.shares)
   cells.join(" ")
 }
 
@@ -56,7 +65,7 @@ fn Market.outcomes(self, book: [Order]) -> List<Outcome> {
 }
 
 fn Market.volume(self, book: [Order]) -> Text {
-  shares_text(model.filled_shares(book, model.opening_price(book, @reference)).sum() / 2)
+  @shares_text(model.filled_shares(book, model.opening_price(book, @reference)).sum() / 2)
 }
 
 fn Market.imbalance(self, book: [Order]) -> Text {
@@ -65,24 +74,25 @@ fn Market.imbalance(self, book: [Order]) -> Text {
   ask = book
     .filter(order => order.side == :sell and order.limit <= price)
     .sum(order => order.shares)
-  if bid > ask { return "{shares_text(bid - ask)} to buy" }
-  if ask > bid { return "{shares_text(ask - bid)} to sell" }
+  if bid > ask { return "{@shares_text(bid - ask)} to buy" }
+  if ask > bid { return "{@shares_text(ask - bid)} to sell" }
   "none"
 }
 
 pub fn Market.report(self, book: [Order]) -> List<Text> {
   price = model.opening_price(book, @reference)
     else return ["X has no opening price, since no shares can trade."]
+  noun = if @volume(book) == "1" { "share" } else { "shares" }
   traded = @outcomes(book).filter(outcome => outcome.filled > 0)
   var lines: List<Text> = [
     "X opens at {@price_text(price)} (reference {@price_text(@reference)}).",
-    "Volume: {@volume(book)} shares. Imbalance: {@imbalance(book)}.",
+    "Volume: {@volume(book)} {noun}. Imbalance: {@imbalance(book)}.",
     "Fills ({traded.size} of {book.size} orders)",
     "id side shares limit time filled",
   ]
   for outcome in traded {
     mark = if outcome.filled < outcome.order.shares { " partial" } else { "" }
-    lines.push("{@row(outcome.order)} {shares_text(outcome.filled)}{mark}")
+    lines.push("{@row(outcome.order)} {@shares_text(outcome.filled)}{mark}")
   }
 
   pivots = model.pivots(book, @reference)
@@ -103,15 +113,15 @@ pub fn Market.changes(self, earlier_name: Str, earlier: [Order], later: [Order])
   for was in before {
     match after.first_where(now => now.order.id == was.order.id) {
       some(now) => if now != was {
-        rows.push(change_row(@edits(was.order, now.order), was, now))
+        rows.push(@change_row(@edits(was.order, now.order), was, now))
       }
-      none => rows.push(change_row("deleted", was, absent(was.order)))
+      none => rows.push(@change_row("deleted", was, absent(was.order)))
     }
   }
 
   for now in after {
     if earlier.all(order => order.id != now.order.id) {
-      rows.push(change_row("added", absent(now.order), now))
+      rows.push(@change_row("added", absent(now.order), now))
     }
   }
 
@@ -133,9 +143,9 @@ fn Market.edits(self, was: Order, now: Order) -> Text {
   edits.join(", ")
 }
 
-fn change_row(edits: Str, was: Outcome, now: Outcome) -> Text {
-  var filled = shares_text(was.filled)
-  if now.filled != was.filled { filled.add(" -> {shares_text(now.filled)}") }
+fn Market.change_row(self, edits: Str, was: Outcome, now: Outcome) -> Text {
+  var filled = @shares_text(was.filled)
+  if now.filled != was.filled { filled.add(" -> {@shares_text(now.filled)}") }
   pivotal = match (was.is_pivotal, now.is_pivotal) {
     (true, true) => "yes"
     (true, false) => "yes -> no"
