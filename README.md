@@ -29,17 +29,38 @@ A book of 100,000 orders is recomputed in under a second, and one of a million i
 The exit code is 0 on success, 1 if you quit after an edit that gave no results, 2 for a wrong option, a bad file or no editor, and 3 if the output couldn't be written or your answer couldn't be read.
 
 ## What's proved
-For every book, the computed auction keeps these rules (see [src/auctions.stet](src/auctions.stet)):
+**The auction** keeps these rules for every book (see [src/auctions.stet](src/auctions.stet)):
 - The price beats every other multiple of the tick: on shares executed, then on imbalance, then on nearness to the reference. There's no price exactly when nothing can trade.
 - No buy is filled above its limit, no sell below its limit, and no order beyond its size.
 - Shares bought equal shares sold, and both equal the executed volume.
-- An order only gets shares if all those on its side with a better limit, or the same limit and an earlier time, are filled in full.
+- An order only gets shares if all those on its side with a better limit, or the same limit and an earlier time, are filled in full. If both are the same, the higher row goes first.
 - At most one order on a side is partly filled. Of those that get shares, it has the worst limit and the latest time at that limit.
 - An order is listed as pivotal exactly when running the auction without it gives a different price, and that price is the one listed.
+- It always ends, and no book that's been read can make it overflow or crash, short of running out of memory.
 
-The compiler also checks that the program itself writes no file but the editor's temporary one.
+These stop at the computed outcome. Printing it is only tested.
+
+**The book is the one that you gave it** (see [src/order_file.stet](src/order_file.stet) and [src/order_table.stet](src/order_table.stet)):
+- If the file is accepted, the book has an order for each row whose symbol is exactly the one you asked for, in the file's order, and no others.
+- If a table is accepted, the book has an order for each line that isn't blank or a comment, in the table's order, and no others.
+- Each order has its row's id, side, shares and limit, with nothing rounded, and no two have the same id.
+
+Its time is proved to come from its own row, but working out that time from the text is only tested. So is that a correct file or table is accepted, and what's said about a wrong one.
+
+**The session** (see [src/main.stet](src/main.stet) and [src/session.stet](src/session.stet)):
+- It starts from the file, the symbol, the tick and the reference price on the command line.
+- Each scenario is the auction of the table that the editor has just saved, with that same tick and reference price. A failed editor never gives one.
+- Editing again after a save reopens exactly what you saved, even if it had mistakes.
+
+That every good save does give a scenario is only tested, as are the prompt and resets.
+
+**A comparison** finds each order that was added, deleted or edited, or whose fill or pivotal status changed, and no others (see [src/comparison.stet](src/comparison.stet)). Choosing the two books to compare, and printing a row for each order found, are only tested.
+
+The compiler also checks that the program itself writes no file but the editor's temporary one. The editor runs with your rights, so that says nothing about it.
 
 ## What's only tested or checked at run time
-Reading the CSV and the table, the editing session, the printed reports and the comparisons are only tested. So is the rule that the higher row goes first when two orders have the same limit and time. The price, fills and pivotal orders are also tested against a slow, independent model.
+Besides the limits above, writing the table, the text of prices and times, which ids are allowed, the error messages and the exit codes are only tested.
 
-Arithmetic overflow is guarded at run time. A book whose shares don't add up to a 64-bit integer is refused when it's read.
+The price, fills and pivotal orders are also tested against a slow, independent model. So is all that a session prints on standard output, apart from its spacing, for generated books, ticks, reference prices, edits, mistakes, failed editors and resets. The scripts in test/ run the built program with a stand-in editor, and on a book of 200,000 orders.
+
+Outside the auction, overflow and indexes are guarded at run time. A book whose shares don't add up to a 64-bit integer is refused when it's read.
