@@ -22,6 +22,12 @@ test "a symbol that's nearly the same is another stock" {
   expect read_book("{header}{rows}", "ACME", tick: 0.01) == [buy("b", 2, 100)]
 }
 
+test "a symbol that only looks like the one asked for is a mistake" {
+  lookalike = each("ACME\u{a0}", "\u{feff}ACME")
+  expect mistakes_in("{header}ACME,a,buy,1,1,00:00\n{lookalike},b,sell,1,1,00:00\n")
+    == ["3: the symbol differs from \"ACME\" only by spaces or invisible characters"]
+}
+
 test "columns are found by name, as a spreadsheet writes them" {
   text = "\u{feff}Time, Limit,Desk,Shares,Side,ID,Symbol\r\n00:00, 1.5,\"a, b\",3,SELL,s,ACME\r\n"
   expect read_book(text, "ACME", tick: 0.01) == [sell("s", 3, 150)]
