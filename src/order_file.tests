@@ -1,4 +1,4 @@
-import ./samples { buy, sell }
+import ./samples { buy, chars_with, sell }
 
 const header: Str = "symbol,id,side,shares,limit,time\n"
 
@@ -26,6 +26,28 @@ test "a symbol that only looks like the one asked for is a mistake" {
   lookalike = each("ACME\u{a0}", "\u{feff}ACME")
   expect mistakes_in("{header}ACME,a,buy,1,1,00:00\n{lookalike},b,sell,1,1,00:00\n")
     == ["3: the symbol differs from \"ACME\" only by spaces or invisible characters"]
+}
+
+// The file is either refused, or gives all of the orders that someone who reads it would find.
+fn expect_nothing_lost(text: Str, symbol: Str, orders: [Order]) {
+  book = read_book(text, symbol, tick: 0.01) catch _ { return }
+  expect book == orders
+}
+
+test "nothing that's invisible takes an order out of its book" {
+  var spellings = List<Text>()
+  for char in chars_with(["Default_Ignorable_Code_Point", "Cc"]) {
+    spellings += ["{char}BRK B", "BRK B{char}", " {char} BRK {char}B"]
+  }
+
+  for space in chars_with(["White_Space"]) {
+    spellings += ["{space}BRK B", "BRK B{space}", "BRK{space}B"]
+  }
+
+  for spelling in spellings {
+    rows = "BRK B,a,buy,1,1,00:00\n\"{spelling}\",b,sell,1,1,00:00\n"
+    expect_nothing_lost("{header}{rows}", "BRK B", [buy("a", 1, 100), sell("b", 1, 100)])
+  }
 }
 
 test "columns are found by name, as a spreadsheet writes them" {

@@ -1,4 +1,5 @@
-// Orders for the tests of the other modules.
+// Orders and characters for the tests of the other modules.
+import unicode
 import ./orders { Order, Price, Shares, Side, Time }
 
 pub fn buy(id: Str, shares: Shares, limit: Price, time: Time = 0) -> Order {
@@ -21,4 +22,19 @@ pub fn book_of(drawn: [SmallOrder]) -> List<Order> {
     SmallOrder { side, shares, limit, time } = drawn[at]
     Order { id: "o{at}", side, shares, limit, time }
   })
+}
+
+// Every character that has one of these Unicode properties.
+pub fn chars_with(properties: [Str]) -> List<Char> {
+  var chars = List<Char>()
+  for property in properties {
+    ranges = unicode.property_ranges(property) else panic("Unicode has no {property}")
+    for range in ranges.chunks(2) {
+      for code in range[0]..=range[1] {
+        chars.push(Char.of(u32(code)) else panic("{property} has only characters"))
+      }
+    }
+  }
+
+  chars
 }
