@@ -21,6 +21,7 @@
 - Prices are positive, with up to eight decimal places, and are never rounded. Shares are positive whole numbers, without commas.
 - An id is one printable word that doesn't start with `#`, and is unique within its symbol. Comparisons match orders by id.
 - A symbol has to match in full, and the one asked for can't contain control characters.
+- A row whose symbol looks like the one asked for, but differs in its spacing or by invisible characters, is a mistake.
 - Symbols and ids are case-sensitive. Sides and column names aren't.
 - The CSV's columns may be in any order, extra ones are ignored, and cells are trimmed. Other symbols' rows only have to be valid CSV and name a symbol.
 - A symbol with no orders in the file is an error. An emptied table is a scenario with no price.

@@ -1,5 +1,6 @@
 // Picks one symbol's book out of a CSV file of queued orders.
 import csv
+import ./appearance { as_seen }
 import ./entries { Collector, Entry }
 import ./notation { Tick }
 import ./orders { Order, is_valid_book }
@@ -91,7 +92,10 @@ fn collect_rows(edit collector: Collector, text: Str, symbol: Str) {
     }
 
     spec done += 1
-    if cell(reader, "symbol").is_empty() { collector.reject(reader.line, "the symbol is missing") }
+    if symbol_mistake(cell(reader, "symbol"), symbol) is some(message) {
+      collector.reject(reader.line, message)
+    }
+
     if cell(reader, "symbol") != symbol { continue }
     collector.add(reader.line, Entry {
       id: cell(reader, "id"),
@@ -101,6 +105,14 @@ fn collect_rows(edit collector: Collector, text: Str, symbol: Str) {
       time: cell(reader, "time"),
     })
   }
+}
+
+// A row is only left out if the analyst can see that it's another stock's.
+fn symbol_mistake(found: Str, wanted: Str) -> Text? {
+  seen = as_seen(found)
+  if seen.is_empty() { return "the symbol is missing" }
+  if found == wanted or seen != as_seen(wanted) { return none }
+  "the symbol differs from \"{wanted}\" only by spaces or invisible characters"
 }
 
 fn cell(reader: csv.Reader, column: Str) -> Str {

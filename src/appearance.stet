@@ -1,0 +1,16 @@
+// How text looks to the analyst, who can't see every character that's in it.
+import unicode
+
+// Returns the text without its invisible characters, and with one plain space between words.
+pub fn as_seen(text: Str) -> Text {
+  var shown = ""
+  for char in text.chars {
+    if not is_invisible(char) { shown.push_char(char) }
+  }
+
+  unicode.words(shown).join(" ")
+}
+
+fn is_invisible(char: Char) -> Bool {
+  not char.is_space() and (char.is_unsafe_to_print() or unicode.is_default_ignorable(char))
+}
