@@ -55,6 +55,15 @@ test "columns are found by name, as a spreadsheet writes them" {
   expect read_book(text, "ACME", tick: 0.01) == [sell("s", 3, 150)]
 }
 
+test "a second header that moves the columns is a mistake" {
+  first = "{header}ACME,a,buy,1,10,09:00\n"
+  second = each(
+    "id,symbol,side,shares,limit,time\nb,ACME,sell,500,9,09:00\n",
+    "symbol,id,side,limit,shares,time\nACME,b,sell,9,500,09:00\n",
+  )
+  expect mistakes_in("{first}{second}") == ["3: this header has the columns in another order"]
+}
+
 test "every wrong row is reported" {
   rows = """
     ACME,a,buy,1,10,09:00
