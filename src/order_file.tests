@@ -1,3 +1,4 @@
+import random
 import ./samples { buy, chars_with, sell }
 
 const header: Str = "symbol,id,side,shares,limit,time\n"
@@ -62,6 +63,27 @@ test "a second header that moves the columns is a mistake" {
     "symbol,id,side,limit,shares,time\nACME,b,sell,9,500,09:00\n",
   )
   expect mistakes_in("{first}{second}") == ["3: this header has the columns in another order"]
+}
+
+// A file with one order in it, which has the columns in this order.
+fn export(order: [Int], cells: [Str], is_from_spreadsheet: Bool) -> Text {
+  names = order.map(at => copy columns[at]).join(",")
+  heading = if is_from_spreadsheet { "\u{feff}{names.upper_ascii()}" } else { names }
+  "{heading}\n{order.map(at => cells[at]).join(",")}\n"
+}
+
+test "joining two files never loses or changes an order" (seed: Int, is_from_spreadsheet: Bool) {
+  var rng = random.new(seed), layout: List<Int> = [0, 1, 2, 3, 4, 5]
+  rng.shuffle(edit layout)
+  first = export(layout, ["ACME", "a", "buy", "1", "2", "00:00"], is_from_spreadsheet)
+  cells: List<Str> = ["ACME", "b", "sell", "3", "4", "00:00"]
+  orders = [buy("a", 1, 200), sell("b", 3, 400)]
+  expect read_book(first + export(layout, cells, is_from_spreadsheet), "ACME", 0.01) == orders
+
+  for _ in 0..layout.size {
+    layout.swap(rng.below(layout.size), rng.below(layout.size))
+    expect_nothing_lost(first + export(layout, cells, is_from_spreadsheet), "ACME", orders)
+  }
 }
 
 test "every wrong row is reported" {
