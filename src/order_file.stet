@@ -92,6 +92,10 @@ fn collect_rows(edit collector: Collector, text: Str, symbol: Str) {
     }
 
     spec done += 1
+    if moves_columns(reader) {
+      return collector.reject(reader.line, "this header has the columns in another order")
+    }
+
     if symbol_mistake(cell(reader, "symbol"), symbol) is some(message) {
       collector.reject(reader.line, message)
     }
@@ -105,6 +109,16 @@ fn collect_rows(edit collector: Collector, text: Str, symbol: Str) {
       time: cell(reader, "time"),
     })
   }
+}
+
+// Files that were joined each bring a header, and all their rows are read by the first one.
+fn moves_columns(reader: csv.Reader) -> Bool {
+  columns.all(column => reader.row.any(text => is_heading(text, column)))
+    and not columns.all(column => is_heading(cell(reader, column), column))
+}
+
+fn is_heading(text: Str, column: Str) -> Bool {
+  text.trim_prefix("\u{feff}").trim().equals_no_case_ascii(column)
 }
 
 // A row is only left out if the analyst can see that it's another stock's.
