@@ -68,6 +68,11 @@ test "a comment can't hide the orders after a lone carriage return" {
   expect read_table(text, tick: 0.01) fails Mistakes { all: [Mistake { line: 1, message }] }
 }
 
+test "a comment can't hide the order after a line separator" {
+  text = "a buy 1 10 09:00  # pivotal in the original book\u{2028}b sell 1 10 09:00\n"
+  expect read_table(text, tick: 0.01) fails Mistakes { all: [Mistake { line: 1, .. }] }
+}
+
 test "each wrong line is reported by its number" {
   text = "# a comment\na buy 1 10\n\nb buy 1 10 09:00 extra\nc buy -1 10 09:00\nd buy 1 10 09:00"
   expect read_table(text, tick: 0.01) fails Mistakes {
