@@ -20,7 +20,7 @@
 - An order's time is only what its row says, so repricing it keeps its time. Times are within one day, as HH:MM or HH:MM:SS with up to nine decimal places.
 - Prices are positive, with up to eight decimal places, and are never rounded. Shares are positive whole numbers, without commas.
 - An id is one printable word that doesn't start with `#`, and is unique within its symbol. Comparisons match orders by id.
-- A symbol has to match in full, and the one asked for can't contain control characters.
+- A symbol has to match in full, and the one asked for can't contain control characters or line breaks.
 - A row whose symbol looks like the one asked for, but differs in its spacing or by invisible characters, is a mistake.
 - Symbols and ids are case-sensitive. Sides and column names aren't.
 - The CSV's columns may be in any order, extra ones are ignored, and cells are trimmed. Other symbols' rows only have to be valid CSV and name a symbol.
@@ -29,7 +29,7 @@
 - The original book's report is printed before the editor first opens.
 - Fills list only the orders that get shares, in priority order. Pivotal orders are in the table's order.
 - A table with mistakes gives no results. Each wrong line is reported, and editing again reopens the table as it was saved.
-- The table's lines end with LF or CR LF. A carriage return inside a line is a mistake, even in a comment.
+- The table's lines end with LF or CR LF. Any other line break inside a line, such as a lone carriage return, a form feed or U+2028, is a mistake, even in a comment.
 - If the editor exits with an error, that edit isn't used. If it had saved a change, the file is kept and its path is printed.
 - A scenario is compared with the last one that gave results, or with the original at first and after a reset.
 - At the prompt, Enter edits again and the end of the input quits. Scenarios aren't kept after quitting.

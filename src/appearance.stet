@@ -14,3 +14,8 @@ pub fn as_seen(text: Str) -> Text {
 fn is_invisible(char: Char) -> Bool {
   not char.is_space() and (char.is_unsafe_to_print() or unicode.is_default_ignorable(char))
 }
+
+// Returns whether the text has anything that an editor may show as the end of a line.
+pub fn has_line_break(text: Str) -> Bool {
+  text.chars.any(char => char is '\n'..='\r' | '\u{85}' | '\u{2028}' | '\u{2029}')
+}

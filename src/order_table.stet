@@ -1,5 +1,6 @@
 // The table of orders that the analyst edits.
 import unicode
+import ./appearance { has_line_break }
 import ./auctions { Auction }
 import ./entries { Collector, Entry }
 import ./notation { Tick, amount_text, price_text, time_text }
@@ -54,9 +55,10 @@ pub fn read_table(text: Str, tick: Tick) -> List<Order> {
       lines_list(lines[..index], tick, collector.orders)
     }
 
-    // Some editors show this as the end of a line, so a comment could hide the orders after it.
-    if line.trim().has('\r') {
-      collector.reject(index + 1, "a carriage return is inside it. End lines with LF or CR LF")
+    // A comment could hide the orders that the analyst sees on the lines below it.
+    if has_line_break(line.trim()) {
+      found = if line.trim().has('\r') { "a carriage return" } else { "a line break" }
+      collector.reject(index + 1, "{found} is inside it. End lines with LF or CR LF")
       continue
     }
 

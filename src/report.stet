@@ -1,11 +1,13 @@
 // Writes an auction's price, fills and pivotal orders for the analyst to read.
 import unicode
+import ./appearance { has_line_break }
 import ./auctions { Auction }
 import ./notation { Tick, price_text, time_text }
 import ./orders { Order, Price }
 
 // The table's first comment names the symbol, so a line break in one could add an order.
-pub type Symbol = Text where not it.has_controls(), "can't contain control characters"
+pub type Symbol = Text
+  where not (it.has_controls() or has_line_break(it)), "can't contain control characters"
 
 pub data Stock { symbol: Symbol, tick: Tick, reference: Price }
 
