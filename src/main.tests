@@ -212,6 +212,26 @@ test "without an editor, it says how to name one" with scenarios {
   })
 }
 
+// Draws on its standard output, as vi does, and changes nothing.
+fn drawing_editor(_name: Str) -> u8 {
+  Console.print("the editor's screen")
+  0
+}
+
+test "the editor stays on the terminal when the reports are redirected" with scenarios {
+  scenarios.run(main, autostart: false, other_programs: drawing_editor, () => {
+    write_file("orders.csv", example)
+    process =
+      start_command("EDITOR=vi orders.csv ACME -r 10", has_piped_output: true, has_terminal: true)
+    process.type_text("e\rq\r")
+    expect process.wait_for_exit(1m) == 0
+    expect process.stdout().starts_with("== Original book ==\n{acme_report}\n== Scenario 1 ==\n")
+    expect process.stdout().contains("\n\n== Scenario 2 ==\n")
+    expect not process.stdout().contains("the editor's screen")
+    expect process.terminal_output().count("the editor's screen") == 2
+  })
+}
+
 test "a reader that goes away ends the tool quietly" with scenarios {
   with_tool(() => {
     process = start_command("orders.csv ACME -r 10 --no-edit")
