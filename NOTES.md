@@ -33,4 +33,5 @@
 - If the editor exits with an error, that edit isn't used. If it had saved a change, the file is kept and its path is printed.
 - A scenario is compared with the last one that gave results, or with the original at first and after a reset.
 - At the prompt, Enter edits again and the end of the input quits. Scenarios aren't kept after quitting.
+- The editor draws on the terminal, if there is one, even when the reports go to a file or a pipe.
 - Reports go to standard output, and the prompt and errors to standard error. A closed output pipe ends the program quietly with 141.

@@ -2,6 +2,7 @@
 import exec
 import io
 import system
+import terminal
 import user
 import ./auctions { Auction }
 import ./comparison { History }
@@ -54,7 +55,7 @@ pub fn explore(take original: Auction, stock: Stock) -> Bool {
 
 // Returns false, and leaves the table as it was, if the editor didn't end normally.
 fn edit_table(edit table: Text) -> Bool {
-  outcome = user.any_editor(table, io.temp_folder(), ".txt") catch e {
+  outcome = open_editor(table) catch e {
     Log.line("pivotal: can't use a temporary file for the table: {e}")
     return false
   }
@@ -73,6 +74,16 @@ fn edit_table(edit table: Text) -> Bool {
   }
 
   false
+}
+
+// The editor draws on the terminal, if there is one, even when the reports go to a file or a pipe.
+fn open_editor(table: Str) -> user.EditResult {
+  folder = io.temp_folder()
+  terminal.take_over_output(
+    () => user.any_editor(table, folder, ".txt")
+  ) catch terminal.NoTerminal(_) {
+    user.any_editor(table, folder, ".txt")
+  }
 }
 
 fn ending(status: exec.ExitStatus) -> LogLine {
