@@ -184,6 +184,19 @@ test "an emptied table is a scenario with no price, and a reset brings the book 
   })
 }
 
+test "an id that was saved as Latin-1, or with an invisible character, is a mistake"
+    with scenarios {
+  scenarios.run(main, autostart: false, other_programs: replacing_editor, () => {
+    write_file("orders.csv", example)
+    latin_1_accent: List<u8> = [0xe9]
+    ending = each(latin_1_accent, copy "\u{200b}".bytes)
+    write_file("save-0", concat(["B1 buy 5 10 09:00\nB1", ending, " sell 5 10 09:00\n"]))
+    outcome = run_command("EDITOR=vi orders.csv ACME -r 10")
+    expect outcome.stderr.starts_with("pivotal: line 2: the id must be one printable word")
+    expect outcome.exit_code == 1 and prices_in(outcome) == "10.02"
+  })
+}
+
 test "a temporary folder that can't be used gives no results" with scenarios {
   with_tool(() => {
     outcome = run_command("EDITOR=vi TMPDIR=missing orders.csv ACME -r 10")
