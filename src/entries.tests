@@ -1,4 +1,4 @@
-import ./samples { buy }
+import ./samples { buy, chars_with }
 
 const plain = Entry { id: "a", side: "buy", shares: "1", limit: "1", time: "00:00" }
 
@@ -20,6 +20,20 @@ test "an id is one printable word that doesn't start with #" {
   id = each("", "#a", "a b", "a\u{a0}b", "a\u{1b}[2J", "a\u{202e}b")
   expect collect([Entry { ..plain, id }]) fails Mistakes { .. }
   expect collect([Entry { ..plain, id: "é#1" }]) == [buy("é#1", 1, 100)]
+}
+
+// The editor's file is decoded in this way, with U+FFFD for whatever isn't UTF-8.
+test "an id that's accepted is the bytes that were saved" (saved: List<u8>) {
+  id = saved.utf8_lossy()
+  orders = collect([Entry { ..plain, id }]) catch Mistakes(_) { return }
+  expect orders[0].id.bytes == saved
+}
+
+test "two ids can't differ by a character that doesn't show" {
+  for char in chars_with(["Default_Ignorable_Code_Point", "Cc", "White_Space"]) {
+    id = "a{char}"
+    expect collect([plain, Entry { ..plain, id }]) fails Mistakes { .. }
+  }
 }
 
 test "ids that differ only in case are different orders" {
