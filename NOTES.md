@@ -19,7 +19,7 @@
 - The imbalance at a price is the difference between the shares bid at or above it and the shares offered at or below it.
 - An order's time is only what its row says, so repricing it keeps its time. Times are within one day, as HH:MM or HH:MM:SS with up to nine decimal places.
 - Prices are positive, with up to eight decimal places, and are never rounded. Shares are positive whole numbers, without commas.
-- An id is one printable word that doesn't start with `#`, and is unique within its symbol. Comparisons match orders by id.
+- An id is one printable word that doesn't start with `#`, and is unique within its symbol. It can't have invisible characters, or U+FFFD, which stands for bytes that aren't UTF-8. Comparisons match orders by id.
 - A symbol has to match in full, and the one asked for can't contain control characters or line breaks.
 - A row whose symbol looks like the one asked for, but differs in its spacing or by invisible characters, is a mistake.
 - Symbols and ids are case-sensitive. Sides and column names aren't.

@@ -11,7 +11,8 @@ pub fn as_seen(text: Str) -> Text {
   unicode.words(shown).join(" ")
 }
 
-fn is_invisible(char: Char) -> Bool {
+// Spaces don't count, since they show as a gap.
+pub fn is_invisible(char: Char) -> Bool {
   not char.is_space() and (char.is_unsafe_to_print() or unicode.is_default_ignorable(char))
 }
 

@@ -1,4 +1,5 @@
 // Turns rows of text into orders. The file of orders and the edited table both come through here.
+import ./appearance { is_invisible }
 import ./notation { Amount, Tick, amount_text, parse_time, to_ticks }
 import ./orders { Order, Shares, Side, is_valid_book }
 
@@ -104,11 +105,15 @@ fn parse_order(line: Int, entry: Entry, tick: Tick) -> Order {
   Order { id: entry.id, side, shares, limit, time }
 }
 
+// Stands in for any bytes of a saved table that aren't UTF-8.
+const replacement_char: Char = '\u{fffd}'
+
 // An id has to survive a trip through the table, where spaces end a cell and # starts a comment.
 fn is_id(text: Str) -> Bool {
   not text.is_blank()
     and not text.starts_with("#")
-    and text.char_list().all(char => not char.is_space() and not char.is_unsafe_to_print())
+    and not text.char_list()
+      .any(char => char.is_space() or is_invisible(char) or char == replacement_char)
 }
 
 fn parse_shares(text: Str) -> Shares? { Shares.of(try text.to_int()) }
