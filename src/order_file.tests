@@ -124,6 +124,11 @@ test "a file with two columns for the same thing is refused" {
     == 1
 }
 
+test "extra columns are ignored even if they have the same name" {
+  text = "symbol,id,side,shares,limit,time,note,{each("note", "Note")}\nACME,a,buy,1,10,00:00,x,y\n"
+  expect read_book(text, "ACME", tick: 0.01) == [buy("a", 1, 1000)]
+}
+
 test "a damaged file never causes a panic" (position: u16, new_byte: u8?) {
   var bytes = copy "{header}ACME,a,buy,100,10.05,09:00:01.250\n".bytes
   at = Int(position) % bytes.size
