@@ -129,6 +129,29 @@ test "extra columns are ignored even if they have the same name" {
   expect read_book(text, "ACME", tick: 0.01) == [buy("a", 1, 1000)]
 }
 
+// The headings are drawn from a few, so that they often repeat.
+table Heading | cell: Str {
+  blank       | ""
+  note        | "note"
+  loud_note   | " NOTE"
+  like_limit  | "limits"
+  quoted      | `"id,side"`
+}
+
+data Extra { position: u8, heading: Heading, content: Text }
+
+test "extra columns never change the book" (extras: List<Extra>) {
+  var headings = copy columns, cells: List<Text> = ["ACME", "a", "buy", "1", "10", "00:00"]
+  for extra in extras {
+    at = Int(extra.position) % (cells.size + 1)
+    headings.insert(at, extra.heading.cell)
+    cells.insert(at, "\"{extra.content.replace("\"", "\"\"")}\"")
+  }
+
+  text = "{headings.join(",")}\n{cells.join(",")}\n"
+  expect read_book(text, "ACME", tick: 0.01) == [buy("a", 1, 1000)]
+}
+
 test "a damaged file never causes a panic" (position: u16, new_byte: u8?) {
   var bytes = copy "{header}ACME,a,buy,100,10.05,09:00:01.250\n".bytes
   at = Int(position) % bytes.size
