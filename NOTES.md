@@ -23,7 +23,7 @@
 - A symbol has to match in full, and the one asked for can't contain control characters or line breaks.
 - A row whose symbol looks like the one asked for, but differs in its spacing or by invisible characters, is a mistake.
 - Symbols and ids are case-sensitive. Sides and column names aren't.
-- The CSV's columns may be in any order, extra ones are ignored, and cells are trimmed. Other symbols' rows only have to be valid CSV and name a symbol.
+- The CSV's columns may be in any order, extra ones are ignored, and cells are trimmed. None of the six may appear twice. Other symbols' rows only have to be valid CSV and name a symbol.
 - The header may come again, as in files that were joined. It's a mistake if it then has the six columns in other places.
 - A symbol with no orders in the file is an error. An emptied table is a scenario with no price.
 - The original book's report is printed before the editor first opens.

@@ -66,55 +66,81 @@ fn collect_rows(edit collector: Collector, text: Str, symbol: Str) {
     file_lists(text, symbol, old collector.tick, collector.orders)
   }
 
-  var reader = csv.named_reader(text, ',')
-  proof csv.table_splits_at_first_record(reader.names, csv.without_bom(text, true), ',')
-  reader.rename_columns(name => name.trim().lower_ascii())
-  missing = columns.filter(name => not reader.names.has(name))
+  // A named reader would refuse extra columns that share a name.
+  var reader = csv.reader(text, ',')
+  names: List<Text> = if reader.next() {
+    reader.row.map(name => name.trim().lower_ascii())
+  } else {
+    []
+  }
+
+  if columns.any(column => names.count(name => name == column) > 1) {
+    fail csv.ParseError { line: reader.line, kind: :duplicate_column }
+  }
+
+  missing = columns.filter(column => not names.has(column))
   if not missing.is_empty() {
     return collector.reject(reader.line, "the header has no column for {missing.join(", ")}")
   }
 
   spec rows = csv.table_of(csv.without_bom(text, true), ',')
+  prove names.size == rows[0].size
+  prove every at, name in names { name == rows[0][at].trim().lower_ascii() }
   spec var done = 1
   while reader.next() {
     invariant collector.tick == old collector.tick
     invariant reader.separator_byte() == ',' and not reader.is_exact()
-    invariant reader.names.size == rows[0].size
-    invariant every at, name in reader.names { name == rows[0][at].trim().lower_ascii() }
     invariant 1 <= done <= rows.size and rows[done..] == csv.table_of(reader.remaining(), ',')
     invariant if collector.mistakes.is_empty() {
       rows_list(rows[0], rows[1..done], symbol, collector.tick, collector.orders)
     }
 
-    // The reader finds the same cells as the claim does.
+    row = Row { names, cells: reader.row }
+    if row.cells.size != names.size {
+      fail csv.ParseError { line: reader.line, kind: :wrong_cell_count }
+    }
+
+    prove rows[done].size == row.cells.size
+    prove every at, found in row.cells { rows[done][at] == found.bytes }
+
+    // The row has the same cells as the claim finds.
     prove every column: Text {
-      if reader.get(column) is some(found) { under(rows[0], rows[done], column) == found.trim() }
+      if names.find(column) is some(at) {
+        under(rows[0], rows[done], column) == row.cells[at].trim()
+      }
     }
 
     spec done += 1
-    if moves_columns(reader) {
+    if row.moves_columns() {
       return collector.reject(reader.line, "this header has the columns in another order")
     }
 
-    if symbol_mistake(cell(reader, "symbol"), symbol) is some(message) {
+    if symbol_mistake(row.cell("symbol"), symbol) is some(message) {
       collector.reject(reader.line, message)
     }
 
-    if cell(reader, "symbol") != symbol { continue }
+    if row.cell("symbol") != symbol { continue }
     collector.add(reader.line, Entry {
-      id: cell(reader, "id"),
-      side: cell(reader, "side"),
-      shares: cell(reader, "shares"),
-      limit: cell(reader, "limit"),
-      time: cell(reader, "time"),
+      id: row.cell("id"),
+      side: row.cell("side"),
+      shares: row.cell("shares"),
+      limit: row.cell("limit"),
+      time: row.cell("time"),
     })
   }
 }
 
+// A row of the file, and the names of the header's columns.
+data Row { names: [Text], cells: [Text] }
+
+fn Row.cell(self, column: Str) -> Str {
+  @cells[@names.find(column) else panic("the header was checked")].trim()
+}
+
 // Files that were joined each bring a header, and all their rows are read by the first one.
-fn moves_columns(reader: csv.Reader) -> Bool {
-  columns.all(column => reader.row.any(text => is_heading(text, column)))
-    and not columns.all(column => is_heading(cell(reader, column), column))
+fn Row.moves_columns(self) -> Bool {
+  columns.all(column => @cells.any(text => is_heading(text, column)))
+    and not columns.all(column => is_heading(@cell(column), column))
 }
 
 fn is_heading(text: Str, column: Str) -> Bool {
@@ -127,8 +153,4 @@ fn symbol_mistake(found: Str, wanted: Str) -> Text? {
   if seen.is_empty() { return "the symbol is missing" }
   if found == wanted or seen != as_seen(wanted) { return none }
   "the symbol differs from \"{wanted}\" only by spaces or invisible characters"
-}
-
-fn cell(reader: csv.Reader, column: Str) -> Str {
-  (reader.get(column) else panic("the header was checked, and each row is as long")).trim()
 }

@@ -119,6 +119,12 @@ test "a file that isn't a table of orders is refused" {
   expect mistakes_in("{header}OTHER,\"a,buy,1,10,09:00\nACME,a,buy,1,10,09:00\n").size == 1
 }
 
+test "a row has to be as long as the header, whichever stock it's for" {
+  row = "{each("ACME", "OTHER")},a,buy,1,10{each("", ",09:00,more")}"
+  expect mistakes_in("{header}{row}\n")
+    == ["2: a row has a different number of cells than the header"]
+}
+
 test "a file with two columns for the same thing is refused" {
   expect mistakes_in("symbol,id,side,shares,limit,time, LIMIT\nACME,a,buy,1,10,09:00,11\n").size
     == 1
