@@ -5,6 +5,8 @@
 - **Which prices may the stock open at?** Here, any whole number of ticks, even one that no order names. That always leaves a single winner. If only the orders' limits could win, two could be equally near the reference price, and the spec has no rule for that.
 - **Is "no price" a different price?** Here it is. A book in which nothing can trade has no opening price, so an order whose removal stops all trading is pivotal.
 - **Where does the book come from?** The spec doesn't say. Here it's a CSV file of limit orders, and the reference price is an option. There are no market orders, since the spec gives every order a limit.
+- **Does the editor have to save UTF-8?** Here it does. Other bytes become U+FFFD, so they're a mistake in an order, and a comment loses its accented letters when the table reopens. Keeping them would mean running the editor without the `user` module.
+- **What if the editor doesn't wait?** One that returns at once, such as `code` without `--wait`, gives a scenario with no changes, and what it saves later is never read. The tool could warn whenever the table comes back untouched, but that would also fire when the analyst only looked.
 
 ## Rules that must always hold
 1. The opening price is the one that executes the most shares. Ties go to the smallest imbalance, and then to the price nearest the reference.
@@ -18,7 +20,7 @@
 ## Other rules
 - The imbalance at a price is the difference between the shares bid at or above it and the shares offered at or below it.
 - An order's time is only what its row says, so repricing it keeps its time. Times are within one day, as HH:MM or HH:MM:SS with up to nine decimal places.
-- Prices are positive, with up to eight decimal places, and are never rounded. Shares are positive whole numbers, without commas.
+- Prices are positive, with up to eight decimal places, and are never rounded. They may have a + or an exponent, as in 1e2. Shares are positive whole numbers, without commas.
 - An id is one printable word that doesn't start with `#`, and is unique within its symbol. It can't have invisible characters, or U+FFFD, which stands for bytes that aren't UTF-8. Comparisons match orders by id.
 - A symbol has to match in full, and the one asked for can't contain control characters or line breaks.
 - A row whose symbol looks like the one asked for, but differs in its spacing or by invisible characters, is a mistake.

@@ -8,7 +8,7 @@ Opens one symbol's opening-auction book in your editor. After each edit it recom
     ./pivotal examples/orders.csv ACME --reference 10.00
     ./pivotal examples/orders.csv BOLT --reference 0.42 --tick 0.0001 --no-edit
 
-The file is a CSV of limit orders with the columns `symbol`, `id`, `side`, `shares`, `limit` and `time`, as in [the example](examples/orders.csv). It's only read. Limits and the reference price must be multiples of `--tick`, which is 0.01 unless you set it. `--no-edit` prints the report without opening an editor.
+The file is a CSV of limit orders with the columns `symbol`, `id`, `side`, `shares`, `limit` and `time`, as in [the example](examples/orders.csv). It's only read. Limits and the reference price must be multiples of `--tick`, which is 0.01 unless you set it. `--no-edit` prints the report without opening an editor. To keep a session's reports, add `| tee reports.txt`.
 
 The editor is the one in `VISUAL` or `EDITOR`. One with a window of its own has to wait, as `code --wait` does. It shows a line for each order:
 
@@ -47,12 +47,14 @@ These stop at the computed outcome. Printing it is only tested.
 
 Its time is proved to come from its own row, but working out that time from the text is only tested. So is that a correct file or table is accepted, and what's said about a wrong one.
 
+The proofs take the file's first row as its only header, compare symbols character for character, and end lines at LF. Refusing what would mislead you there is only tested: a second header that moves the columns, a symbol that only looks like yours, and any other kind of line break.
+
 **The session** (see [src/main.stet](src/main.stet) and [src/session.stet](src/session.stet)):
 - It starts from the file, the symbol, the tick and the reference price on the command line.
 - Each scenario is the auction of the table that the editor has just saved, with that same tick and reference price. A failed editor never gives one.
-- Editing again after a save reopens exactly what you saved, even if it had mistakes.
+- Editing again after a save reopens the text that you saved, even if it had mistakes. Any bytes in it that weren't UTF-8 come back as U+FFFD.
 
-That every good save does give a scenario is only tested, as are the prompt and resets.
+That every good save does give a scenario is only tested, as are the prompt, resets, and keeping the editor on the terminal.
 
 **A comparison** finds each order that was added, deleted or edited, or whose fill or pivotal status changed, and no others (see [src/comparison.stet](src/comparison.stet)). Choosing the two books to compare, and printing a row for each order found, are only tested.
 
