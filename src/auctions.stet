@@ -4,10 +4,11 @@ import ./fills { Fill, allocate, fills_in_turn, keeps_limits, keeps_priority, on
 import ./orders { Order, Price, is_valid_book, keeps_row_order, offered }
 import ./pivots { Pivot, find_pivots, lists_pivots }
 import ./pricing { Book, Depth, opening_is_unique, opens_at }
+import ./terms { Terms }
 
 pub type Auction {
   pub readonly orders: List<Order>,
-  pub readonly reference: Price,
+  pub readonly terms: Terms,
   pub readonly price: Price?,
   pub readonly volume: Int,
   // The shares bid minus the shares offered, at the opening price.
@@ -18,9 +19,9 @@ pub type Auction {
 }
   // An id names just one order, so comparisons can match orders by id.
   claim is_valid_book(@orders)
-  // The price executes the most shares, and then has the smallest imbalance, and then is nearest to
-  // the reference price.
-  claim opens_at(@orders, @reference, @price)
+  // Of the allowed prices, this one executes the most shares, and then has the smallest imbalance,
+  // and then is nearest to the reference price.
+  claim opens_at(@orders, @terms, @price)
   claim if @price is some(price) {
     @volume == pricing.volume(@orders, price)
       and @surplus == offered(@orders, :buy, price) - offered(@orders, :sell, price)
@@ -42,26 +43,26 @@ pub type Auction {
   // At most one order on a side is partly filled, and it's the last to get shares.
   claim only_last_is_partial(@buys) and only_last_is_partial(@sells)
   // The pivotal orders are all listed, and no others are.
-  claim lists_pivots(@orders, @reference, @price, @pivots)
+  claim lists_pivots(@orders, @terms, @price, @pivots)
 
-pub fn Auction.run(take orders: List<Order>, reference: Price) -> Auction {
+pub fn Auction.run(take orders: List<Order>, terms: Terms) -> Auction {
   proved require is_valid_book(orders)
-  claim result.orders == old orders and result.reference == reference
+  claim result.orders == old orders and result.terms == terms
   claim terminates
   claim never panics
 
   book = Book.new(orders)
-  price = book.opening_price(reference)
+  price = book.opening_price(terms)
   depth = if price is some(opening) { book.depth(opening) } else { Depth { demand: 0, supply: 0 } }
   Auction {
     orders: book.orders,
-    reference,
+    terms,
     price,
     volume: depth.volume(),
     surplus: depth.demand - depth.supply,
     buys: allocate(book.buys, price, depth.volume()),
     sells: allocate(book.sells, price, depth.volume()),
-    pivots: find_pivots(book, reference, price),
+    pivots: find_pivots(book, terms, price),
   }
 }
 
@@ -69,7 +70,7 @@ pub fn Auction.run(take orders: List<Order>, reference: Price) -> Auction {
 // different price, and that's the price that is reported for it.
 pub proof fn pivotal_means_a_different_price(whole: Auction, rerun: Auction, at: Size) {
   require at < whole.orders.size
-  require rerun.orders == whole.orders.without(at) and rerun.reference == whole.reference
+  require rerun.orders == whole.orders.without(at) and rerun.terms == whole.terms
 
   claim whole.pivots.any(pivot => pivot.at == at) == (rerun.price != whole.price)
   claim every pivot in whole.pivots { pivot.at != at or pivot.price_without == rerun.price }
@@ -77,6 +78,6 @@ pub proof fn pivotal_means_a_different_price(whole: Auction, rerun: Auction, at:
   prove every pivot in whole.pivots {
     if pivot.at == at { pivot.price_without == rerun.price }
   } by {
-    opening_is_unique(rerun.orders, rerun.reference, rerun.price, pivot.price_without)
+    opening_is_unique(rerun.orders, rerun.terms, rerun.price, pivot.price_without)
   }
 }

@@ -1,13 +1,13 @@
-import ./samples { buy, sell }
+import ./samples { around, buy, sell }
 
-fn run(orders: [Order]) -> Auction { Auction.run(orders, reference: 10) }
+fn run(orders: [Order]) -> Auction { Auction.run(orders, around(10)) }
 
 fn original_orders() -> List<Order> {
   [buy("a", 100, 12), buy("b", 50, 10), sell("c", 100, 10), sell("far", 10, 99)]
 }
 
 fn new_history() -> History {
-  History.new(run(original_orders()), Stock { symbol: "X", tick: 1, reference: 10 })
+  History.new(run(original_orders()), Stock { symbol: "X", tick: 1, terms: around(10) })
 }
 
 test "a scenario lists its edits and their effects, and leaves out the other orders" {

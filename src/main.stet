@@ -7,11 +7,12 @@ import system
 import user
 import ./auctions { Auction }
 import ./entries { Mistakes }
-import ./notation { Amount, Tick, amount_text, to_ticks }
+import ./notation { Amount, Tick, amount_text, largest_limit, to_ticks }
 import ./order_file { file_lists, read_book }
 import ./orders { Order }
 import ./report { Stock, Symbol, report }
 import ./session { NoEditor, explore }
+import ./terms { Terms }
 
 // The program changes no file but the editor's temporary one.
 claim never uses files except [files.read, user.any_editor]
@@ -21,8 +22,9 @@ claim before run(original, stock, _) {
   any cli.read<Options>(_, _, _, _, _) returned options {
     stock.symbol == options.symbol
       and stock.tick == options.tick
-      and stock.reference * stock.tick.units == options.reference.units
-      and original.reference == stock.reference
+      and stock.terms.reference * stock.tick.units == options.reference.units
+      and stock.terms.ceiling == largest_limit(options.tick)
+      and original.terms == stock.terms
       and any io.read_text(path, _) returned text {
         path == options.file.path() and file_lists(text, stock.symbol, stock.tick, original.orders)
       }
@@ -82,13 +84,14 @@ fn main() -> u8 {
     )
   }
 
-  stock = Stock { symbol: options.symbol, tick: options.tick, reference }
+  terms = Terms { reference, ceiling: largest_limit(options.tick) }
+  stock = Stock { symbol: options.symbol, tick: options.tick, terms }
   orders = load_book(options.file.path(), stock) catch e {
     for message in e.messages { Log.line("pivotal: {system.unquoted_line(message)}") }
     return 2
   }
 
-  run(Auction.run(orders, reference), stock, options.no_edit) catch e {
+  run(Auction.run(orders, terms), stock, options.no_edit) catch e {
     match e {
       NoEditor(_) => io.report(2, "pivotal: set VISUAL or EDITOR to your editor, or pass --no-edit")
       io.Error { reason: :closed, .. } => 141  // The reader has seen enough, as with `| head`.

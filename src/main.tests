@@ -2,7 +2,7 @@
 import io
 import system
 import server/scenarios { CommandResult, read_file, run_command, start_command, write_file }
-import ./samples { SmallOrder, SmallPrice, book_of, buy, sell }
+import ./samples { Setup, SmallOrder, SmallPrice, book_of, buy, sell }
 import ./transcript { Lot, Market, TickSize, plain_lines }
 
 const example: [u8] = embed "../examples/orders.csv"
@@ -339,7 +339,7 @@ test "a whole session prints what the model does" (
   reference: SmallPrice,
   rounds: Rounds,
 ) with scenarios {
-  market = Market { tick, lot, reference }
+  market = Market { tick, lot, setup: Setup { reference } }
   original = book_of(drawn) + [buy("b", 2, 7), sell("s", 2, 3)]
   var file = "symbol,id,side,shares,limit,time\n"
   for order in original {

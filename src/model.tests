@@ -1,11 +1,12 @@
 // A slow and obvious auction, written from the spec's words. It calls none of the program's code.
 import ./orders { Order, Price }
-import ./samples { top_price }
+import ./samples { Setup, top_price }
 
 // Tries every price, up to one that's above all the limits and reference prices of the samples.
-pub fn opening_price(orders: [Order], reference: Price) -> Price? {
+pub fn opening_price(orders: [Order], setup: Setup) -> Price? {
   var ranked = List<(Int, Int, Int, Price)>()
   for price in 1..=top_price + 1 {
+    if setup.ceiling is some(ceiling) and price > ceiling { continue }
     wanted =
       orders.filter(order => order.side == :buy and price <= order.limit).sum(order => order.shares)
     for_sale = orders
@@ -13,7 +14,7 @@ pub fn opening_price(orders: [Order], reference: Price) -> Price? {
       .sum(order => order.shares)
     traded = min(wanted, for_sale)
     if traded == 0 { continue }
-    ranked.push((-traded, (wanted - for_sale).abs(), (price - reference).abs(), price))
+    ranked.push((-traded, (wanted - for_sale).abs(), (price - setup.reference).abs(), price))
   }
 
   (try ranked.min()).3
@@ -43,13 +44,13 @@ pub fn filled_shares(orders: [Order], opening: Price?) -> List<Int> {
 }
 
 // Takes out each order in turn. Returns the position and the new price of those that change it.
-pub fn pivots(orders: [Order], reference: Price) -> List<(Int, Price?)> {
+pub fn pivots(orders: [Order], setup: Setup) -> List<(Int, Price?)> {
   var found = List<(Int, Price?)>()
   for at in 0..orders.size {
     var rest = copy orders
     _ = rest.remove(at)
-    price = opening_price(rest, reference)
-    if price != opening_price(orders, reference) { found.push((at, price)) }
+    price = opening_price(rest, setup)
+    if price != opening_price(orders, setup) { found.push((at, price)) }
   }
 
   found

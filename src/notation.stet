@@ -18,6 +18,13 @@ pub fn to_ticks(amount: Amount, tick: Tick) -> Price? {
   Price.of(amount.units / tick.units)
 }
 
+// Returns the largest limit that's accepted with this tick.
+pub fn largest_limit(tick: Tick) -> Price {
+  claim every price: Price { (price <= result) == (price * tick.units <= Int.max_value()) }
+
+  Int.max_value() / tick.units
+}
+
 pub fn amount_text(amount: Amount) -> Text { copy amount.text().without_trailing_zeros() }
 
 // Writes a price with as many decimal places as the tick has.

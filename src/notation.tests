@@ -4,6 +4,13 @@ test "a price is a positive, whole number of ticks" {
   expect to_ticks(each(10.005, 0, -1), tick: 0.01) is none
 }
 
+test "the largest limit is the last one that can be read" {
+  expect price_text(largest_limit(tick: 0.01), tick: 0.01) == "92233720368.54"
+  expect price_text(largest_limit(tick: 0.05), tick: 0.05) == "92233720368.50"
+  expect Amount.read("92233720368.54") is not none and Amount.read("92233720368.55") is none
+  expect largest_limit(tick: 0.00000001) == Int.max_value()
+}
+
 test "a price has the tick's decimal places" {
   expect price_text(1000, tick: 0.01) == "10.00"
   expect price_text(7, tick: 0.0001) == "0.0007"

@@ -18,7 +18,7 @@ pub fn write_table(original: Auction, stock: Stock) -> Text {
 
   for pivot in original.pivots { rows[pivot.at + 1].push("# pivotal in the original book") }
 
-  reference = price_text(stock.reference, stock.tick)
+  reference = price_text(stock.terms.reference, stock.tick)
   preamble = """
     # {stock.symbol}: reference price {reference}, tick {amount_text(stock.tick)}
     # The original book opens at {opening_text(original.price, stock.tick)}.

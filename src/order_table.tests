@@ -1,11 +1,11 @@
 import ./entries { Mistake, Mistakes }
 import ./orders { Price, Shares, Side, Time }
 import ./report { Symbol }
-import ./samples { SmallOrder, book_of, buy, sell }
+import ./samples { SmallOrder, around, book_of, buy, sell }
 
 fn table_of(orders: [Order]) -> Text {
-  stock = Stock { symbol: "ACME", tick: 0.01, reference: 1000 }
-  write_table(Auction.run(orders, stock.reference), stock)
+  stock = Stock { symbol: "ACME", tick: 0.01, terms: around(1000) }
+  write_table(Auction.run(orders, stock.terms), stock)
 }
 
 test "the table has a line for each order, and marks the pivotal ones" {
@@ -35,9 +35,9 @@ test "an order of any size, limit and time survives the table" (
   limit: Price,
   time: Time,
 ) {
-  stock = Stock { symbol: "ACME", tick: 0.00000001, reference: limit }
+  stock = Stock { symbol: "ACME", tick: 0.00000001, terms: around(limit) }
   orders = [Order { id: "a", side, shares, limit, time }]
-  expect read_table(write_table(Auction.run(orders, limit), stock), stock.tick) == orders
+  expect read_table(write_table(Auction.run(orders, stock.terms), stock), stock.tick) == orders
 }
 
 test "any id that's accepted survives the table" (id: Text) {
@@ -48,9 +48,9 @@ test "any id that's accepted survives the table" (id: Text) {
 }
 
 test "no symbol changes the table's orders" (symbol: Symbol) {
-  stock = Stock { symbol, tick: 0.01, reference: 1000 }
+  stock = Stock { symbol, tick: 0.01, terms: around(1000) }
   orders = [buy("a", 1, 1000)]
-  expect read_table(write_table(Auction.run(orders, 1000), stock), tick: 0.01) == orders
+  expect read_table(write_table(Auction.run(orders, stock.terms), stock), tick: 0.01) == orders
 }
 
 test "comments, blank lines, tabs and CR LF are allowed" {

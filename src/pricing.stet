@@ -2,6 +2,7 @@
 // without one of its orders, and needn't sort again.
 import ./orders { Order, Price, keeps_row_order, offered }
 import ./queues { Queue }
+import ./terms { Terms }
 
 // The shares that would trade at a price.
 pub spec fn volume(orders: [Order], price: Price) -> Int {
@@ -28,13 +29,19 @@ pub spec fn beats(orders: [Order], reference: Price, winner: Price, loser: Price
   gap(winner, reference) < gap(loser, reference)
 }
 
-// The opening price beats every other price. There's none if nothing can trade at any price.
-pub spec fn opens_at(orders: [Order], reference: Price, opening: Price?) -> Bool {
+// The opening price is allowed, and beats every other price that is. There's none if nothing can
+// trade at any of them.
+pub spec fn opens_at(orders: [Order], terms: Terms, opening: Price?) -> Bool {
   if opening is some(price) {
-    volume(orders, price) > 0
-      and every other: Price { other == price or beats(orders, reference, price, other) }
+    terms.allows(price) and volume(orders, price) > 0 and every other: Price {
+      if terms.allows(other) {
+        other == price or beats(orders, terms.reference, price, other)
+      }
+    }
   } else {
-    every price: Price { volume(orders, price) == 0 }
+    every price: Price {
+      if terms.allows(price) { volume(orders, price) == 0 }
+    }
   }
 }
 
@@ -95,38 +102,42 @@ pub fn Book.depth(self, price: Price, without: Size? = none) -> Depth {
 }
 
 // Returns the opening price, leaving out the order at the position `without`.
-pub fn Book.opening_price(self, reference: Price, without: Size? = none) -> Price? {
+pub fn Book.opening_price(self, terms: Terms, without: Size? = none) -> Price? {
   proved require if without is some(at) { at < @orders.size }
-  claim opens_at(@remaining(without), reference, result)
+  claim opens_at(@remaining(without), terms, result)
 
-  peak = @peak(without)
+  peak = @peak(terms, without)
   if @depth(peak, without).volume() == 0 { return none }
-  @nearest_tie(peak, reference, without)
+  @nearest_tie(peak, terms, without)
 }
 
-// Returns a price with the best score. As the price rises, demand falls and supply grows. So the
-// score improves until they cross and worsens after that, and is best on one side of the crossing.
-fn Book.peak(self, without: Size?) -> Price {
+// Returns an allowed price with the best score. As the price rises, demand falls and supply grows.
+// So the score improves until they cross and worsens after that. It's best on one side of the
+// crossing, or at the allowed price that's nearest to it.
+fn Book.peak(self, terms: Terms, without: Size?) -> Price {
   proved require if without is some(at) { at < @orders.size }
-  claim every other: Price { not outscores(@remaining(without), other, result) }
+  claim is_peak(@remaining(without), terms, result)
 
   spec orders = @remaining(without)
-  var low: Price = 1, high: Price = Int.max_value()
+  var low: Price = 1, high = terms.ceiling
   while high - low > 1 {
+    invariant low <= high <= terms.ceiling
     invariant low == 1 or offered(orders, :buy, low) >= offered(orders, :sell, low)
-    invariant high == Int.max_value() or offered(orders, :buy, high) < offered(orders, :sell, high)
+    invariant high == terms.ceiling or offered(orders, :buy, high) < offered(orders, :sell, high)
 
     middle = low + (high - low) / 2
     depth = @depth(middle, without)
     if depth.demand >= depth.supply { low = middle } else { high = middle }
   }
 
-  prove every other in 1..low + 1 { not outscores(orders, other, low) } by {
+  prove every other: Price {
+    if terms.allows(other) and other <= low { not outscores(orders, other, low) }
+  } by {
     curves_slope(orders, other, low)
   }
 
   prove every other: Price {
-    if other >= high { not outscores(orders, other, high) }
+    if terms.allows(other) and other >= high { not outscores(orders, other, high) }
   } by {
     curves_slope(orders, high, other)
   }
@@ -135,23 +146,26 @@ fn Book.peak(self, without: Size?) -> Price {
 }
 
 // The prices that tie with the peak form an unbroken range. Returns the one nearest the reference.
-fn Book.nearest_tie(self, peak: Price, reference: Price, without: Size?) -> Price {
+fn Book.nearest_tie(self, peak: Price, terms: Terms, without: Size?) -> Price {
   proved require if without is some(at) { at < @orders.size }
-  proved require every other: Price { not outscores(@remaining(without), other, peak) }
-  claim ties(@remaining(without), result, peak)
+  proved require is_peak(@remaining(without), terms, peak)
+  claim terms.allows(result) and ties(@remaining(without), result, peak)
   claim every other: Price {
-    if other != result and ties(@remaining(without), other, peak) {
-      gap(result, reference) < gap(other, reference)
+    if terms.allows(other) and other != result and ties(@remaining(without), other, peak) {
+      gap(result, terms.reference) < gap(other, terms.reference)
     }
   }
 
   spec orders = @remaining(without)
+  reference = terms.reference
   best = @depth(peak, without).score()
   if @depth(reference, without).score() == best { return reference }
 
   var inside = peak, outside = reference
   while (outside - inside).abs() > 1 {
-    invariant ties(orders, inside, peak) and not ties(orders, outside, peak)
+    invariant terms.allows(inside)
+      and ties(orders, inside, peak)
+      and not ties(orders, outside, peak)
     invariant inside < outside <= reference or reference <= outside < inside
 
     middle = inside + (outside - inside) / 2
@@ -159,12 +173,20 @@ fn Book.nearest_tie(self, peak: Price, reference: Price, without: Size?) -> Pric
   }
 
   prove every other: Price {
-    if inside < outside < other or other < outside < inside { not ties(orders, other, peak) }
+    if terms.allows(other) and (inside < outside < other or other < outside < inside) {
+      not ties(orders, other, peak)
+    }
   } by {
     no_dip(orders, min(inside, other), outside, max(inside, other))
   }
 
   inside
+}
+
+spec fn is_peak(orders: [Order], terms: Terms, peak: Price) -> Bool {
+  terms.allows(peak) and every other: Price {
+    if terms.allows(other) { not outscores(orders, other, peak) }
+  }
 }
 
 spec fn outscores(orders: [Order], winner: Price, loser: Price) -> Bool {
@@ -198,8 +220,8 @@ proof fn no_dip(orders: [Order], low: Price, middle: Price, high: Price) {
 }
 
 // The rule leaves no choice: a book has only one opening price.
-pub proof fn opening_is_unique(orders: [Order], reference: Price, a: Price?, b: Price?) {
-  require opens_at(orders, reference, a), opens_at(orders, reference, b)
+pub proof fn opening_is_unique(orders: [Order], terms: Terms, a: Price?, b: Price?) {
+  require opens_at(orders, terms, a), opens_at(orders, terms, b)
 
   claim a == b
 }

@@ -1,8 +1,8 @@
 import ./model
-import ./samples { SmallOrder, SmallPrice, book_of, buy, sell }
+import ./samples { Setup, SmallOrder, around, book_of, buy, sell }
 
 fn price_of(orders: [Order], reference: Price) -> Price? {
-  Book.new(orders).opening_price(reference)
+  Book.new(orders).opening_price(around(reference))
 }
 
 test "the most shares win, even with a larger imbalance and far from the reference" {
@@ -41,7 +41,14 @@ test "the lowest and highest numbers work" {
   expect price_of([buy("a", most, price), sell("b", most, price)], each(1, most)) == price
 }
 
-test "the price matches the model's" (drawn: List<SmallOrder>, reference: SmallPrice) {
+test "no price above the ceiling is chosen" {
+  book = Book.new([buy("a", 100, 20), sell("b", 40, 10), sell("c", 60, 15)])
+  expect book.opening_price(Terms { reference: 5, ceiling: 15 }) == 15
+  expect book.opening_price(Terms { reference: 5, ceiling: 14 }) == 10
+  expect book.opening_price(Terms { reference: 5, ceiling: 9 }) is none
+}
+
+test "the price matches the model's" (drawn: List<SmallOrder>, setup: Setup) {
   orders = book_of(drawn)
-  expect price_of(orders, reference) == model.opening_price(orders, reference)
+  expect Book.new(orders).opening_price(setup.terms()) == model.opening_price(orders, setup)
 }

@@ -4,12 +4,13 @@ import ./appearance { has_line_break }
 import ./auctions { Auction }
 import ./notation { Tick, price_text, time_text }
 import ./orders { Order, Price }
+import ./terms { Terms }
 
 // The table's first comment names the symbol, so a line break in one could add an order.
 pub type Symbol = Text
   where not (it.has_controls() or has_line_break(it)), "can't contain control characters"
 
-pub data Stock { symbol: Symbol, tick: Tick, reference: Price }
+pub data Stock { symbol: Symbol, tick: Tick, terms: Terms }
 
 const order_headings: List<Text> = ["id", "side", "shares", "limit", "time"]
 const alignments: List<unicode.Align> = [:left, :left, :right, :right, :left, :right]
@@ -19,7 +20,7 @@ pub fn report(auction: Auction, stock: Stock) -> Text {
     auction.price else return "{stock.symbol} has no opening price, since no shares can trade.\n"
 
   var text = "{stock.symbol} opens at {price_text(price, stock.tick)} "
-  text.add("(reference {price_text(auction.reference, stock.tick)}).\n")
+  text.add("(reference {price_text(auction.terms.reference, stock.tick)}).\n")
   text.add("Volume: {auction.volume.with_noun("share")}. Imbalance: {imbalance_text(auction)}.\n")
   "{text}\n{fills_section(auction, stock.tick)}\n{pivots_section(auction, stock.tick)}"
 }

@@ -1,7 +1,7 @@
-import ./samples { buy, sell }
+import ./samples { around, buy, sell }
 
 fn report_on(orders: [Order]) -> Text {
-  report(Auction.run(orders, reference: 1000), Stock { symbol: "X", tick: 0.01, reference: 1000 })
+  report(Auction.run(orders, around(1000)), Stock { symbol: "X", tick: 0.01, terms: around(1000) })
 }
 
 test "a book that doesn't cross has nothing to list" {

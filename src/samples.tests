@@ -1,6 +1,7 @@
 // Orders and characters for the tests of the other modules.
 import unicode
 import ./orders { Order, Price, Shares, Side, Time }
+import ./terms { Terms }
 
 pub fn buy(id: Str, shares: Shares, limit: Price, time: Time = 0) -> Order {
   Order { id, side: :buy, shares, limit, time }
@@ -10,12 +11,23 @@ pub fn sell(id: Str, shares: Shares, limit: Price, time: Time = 0) -> Order {
   Order { id, side: :sell, shares, limit, time }
 }
 
+// Terms that allow every price.
+pub fn around(reference: Price) -> Terms { Terms { reference, ceiling: Int.max_value() } }
+
 // Generated books draw on few values, so that they often cross and often tie.
 pub const top_price = 9
 pub type SmallPrice = Int where 1 <= it <= top_price
 type SmallShares = Int where 1 <= it <= 4
 type SmallTime = Int where 0 <= it <= 3
 pub data SmallOrder { side: Side, shares: SmallShares, limit: SmallPrice, time: SmallTime }
+
+// The reference price, and what limits the choice of price.
+pub data Setup { reference: SmallPrice, ceiling: SmallPrice? = none }
+  where reference <= (ceiling else top_price)
+
+pub fn Setup.terms(self) -> Terms {
+  Terms { reference: @reference, ceiling: @ceiling else Int.max_value() }
+}
 
 pub fn book_of(drawn: [SmallOrder]) -> List<Order> {
   List.filled_by(drawn.size, at => {

@@ -20,7 +20,7 @@ pub fn explore(take original: Auction, stock: Stock) -> Bool {
   claim before History.add(_, scenario) {
     last user.any_editor(_, _, _) returned :saved(saved)
       and table_lists(saved, stock.tick, scenario.orders)
-      and scenario.reference == stock.reference
+      and scenario.terms == stock.terms
   }
 
   // Editing again reopens what was just saved, even if it had mistakes.
@@ -104,7 +104,7 @@ fn recompute(table: Str, stock: Stock) -> Auction? {
     return none
   }
 
-  Auction.run(orders, stock.reference)
+  Auction.run(orders, stock.terms)
 }
 
 fn ask_what_next() -> Choice {

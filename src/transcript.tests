@@ -2,6 +2,7 @@
 // Columns are one space apart here, since other tests check how they line up.
 import ./model
 import ./orders { Order, Price }
+import ./samples { Setup }
 
 // Each tick, as a count of its last decimal place.
 pub table TickSize | count: Int | places: Int {
@@ -18,7 +19,7 @@ pub table Lot | shares: Int {
   block       | 500
 }
 
-pub data Market { tick: TickSize, lot: Lot, reference: Price }
+pub data Market { tick: TickSize, lot: Lot, setup: Setup }
 
 fn Market.shares_text(self, lots: Int) -> Text { (lots * @lot.shares).with_commas() }
 
@@ -52,8 +53,8 @@ data Outcome { order: Order, filled: Int, is_pivotal: Bool }
 
 // In the order in which they're printed: buys and then sells, each by price, time and row.
 fn Market.outcomes(self, book: [Order]) -> List<Outcome> {
-  filled = model.filled_shares(book, model.opening_price(book, @reference))
-  pivots = model.pivots(book, @reference)
+  filled = model.filled_shares(book, model.opening_price(book, @setup))
+  pivots = model.pivots(book, @setup)
   outcomes = List.filled_by(book.size, at => {
     Outcome { order: book[at], filled: filled[at], is_pivotal: pivots.any(pivot => pivot.0 == at) }
   })
@@ -65,11 +66,11 @@ fn Market.outcomes(self, book: [Order]) -> List<Outcome> {
 }
 
 fn Market.volume(self, book: [Order]) -> Text {
-  @shares_text(model.filled_shares(book, model.opening_price(book, @reference)).sum() / 2)
+  @shares_text(model.filled_shares(book, model.opening_price(book, @setup)).sum() / 2)
 }
 
 fn Market.imbalance(self, book: [Order]) -> Text {
-  price = model.opening_price(book, @reference) else return "none"
+  price = model.opening_price(book, @setup) else return "none"
   bid = book.filter(order => order.side == :buy and order.limit >= price).sum(order => order.shares)
   ask = book
     .filter(order => order.side == :sell and order.limit <= price)
@@ -80,12 +81,12 @@ fn Market.imbalance(self, book: [Order]) -> Text {
 }
 
 pub fn Market.report(self, book: [Order]) -> List<Text> {
-  price = model.opening_price(book, @reference)
+  price = model.opening_price(book, @setup)
     else return ["X has no opening price, since no shares can trade."]
   noun = if @volume(book) == "1" { "share" } else { "shares" }
   traded = @outcomes(book).filter(outcome => outcome.filled > 0)
   var lines: List<Text> = [
-    "X opens at {@price_text(price)} (reference {@price_text(@reference)}).",
+    "X opens at {@price_text(price)} (reference {@price_text(@setup.reference)}).",
     "Volume: {@volume(book)} {noun}. Imbalance: {@imbalance(book)}.",
     "Fills ({traded.size} of {book.size} orders)",
     "id side shares limit time filled",
@@ -95,7 +96,7 @@ pub fn Market.report(self, book: [Order]) -> List<Text> {
     lines.push("{@row(outcome.order)} {@shares_text(outcome.filled)}{mark}")
   }
 
-  pivots = model.pivots(book, @reference)
+  pivots = model.pivots(book, @setup)
   if pivots.is_empty() { return lines + ["No order is pivotal."] }
   lines += ["Pivotal orders ({pivots.size})", "id side shares limit time price without it"]
   for (at, without) in pivots { lines.push("{@row(book[at])} {@price_text(without)}") }
@@ -103,8 +104,8 @@ pub fn Market.report(self, book: [Order]) -> List<Text> {
 }
 
 pub fn Market.summary(self, name: Str, book: [Order]) -> Text {
-  price = @price_text(model.opening_price(book, @reference))
-  "{name} {price} {@volume(book)} {@imbalance(book)} {model.pivots(book, @reference).size}"
+  price = @price_text(model.opening_price(book, @setup))
+  "{name} {price} {@volume(book)} {@imbalance(book)} {model.pivots(book, @setup).size}"
 }
 
 pub fn Market.changes(self, earlier_name: Str, earlier: [Order], later: [Order]) -> List<Text> {
