@@ -1,6 +1,9 @@
 // The outcome of an auction. The spec's rules are claims on its type, so no code can build or show
 // an outcome that breaks one.
-import ./fills { Fill, allocate, fills_in_turn, keeps_limits, keeps_priority, only_last_is_partial }
+import ./fills {
+  Fill, allocate, fills_in_turn, keeps_limits, keeps_priority, market_goes_first,
+  only_last_is_partial,
+}
 import ./orders { Order, Price, is_valid_book, keeps_row_order, offered }
 import ./pivots { Pivot, find_pivots, lists_pivots }
 import ./pricing { Book, Depth, opening_is_unique, opens_at }
@@ -37,6 +40,7 @@ pub type Auction {
   claim keeps_limits(@buys, @price) and keeps_limits(@sells, @price)
   // Nobody jumps the queue.
   claim keeps_priority(@buys) and keeps_priority(@sells)
+  claim market_goes_first(@buys) and market_goes_first(@sells)
   // Between orders with the same limit and time, the one that's higher in the book goes first.
   claim keeps_row_order(@buys.map(fill => fill.order), @orders, :buy) and fills_in_turn(@buys)
   claim keeps_row_order(@sells.map(fill => fill.order), @orders, :sell) and fills_in_turn(@sells)

@@ -2,7 +2,7 @@
 import unicode
 import ./auctions { Auction }
 import ./fills { Fill }
-import ./notation { Tick, price_text, time_text }
+import ./notation { Tick, limit_text, time_text }
 import ./orders { Order }
 import ./report { Stock, imbalance_text, opening_text, report }
 
@@ -121,7 +121,7 @@ fn edit_text(was: Order?, now: Order?, tick: Tick) -> Text {
   }
 
   if before.limit != after.limit {
-    edits.push("limit {change(price_text(before.limit, tick), price_text(after.limit, tick))}")
+    edits.push("limit {change(limit_text(before.limit, tick), limit_text(after.limit, tick))}")
   }
 
   if before.time != after.time {

@@ -1,4 +1,4 @@
-import ./samples { around, buy, sell }
+import ./samples { around, at_market, buy, sell }
 
 fn run(orders: [Order]) -> Auction { Auction.run(orders, around(10)) }
 
@@ -51,6 +51,8 @@ test "an order is listed if all that changed is whether it's pivotal" {
 test "each part of an order that was edited is named" {
   expect edit_text(buy("a", 1, 2), sell("a", 3, 4, time: 5_000_000_000), tick: 1)
     == "buy -> sell, shares 1 -> 3, limit 2 -> 4, time 00:00:00 -> 00:00:05"
+  expect edit_text(buy("a", 1, 1005), at_market("a", :buy, 1), tick: 0.01)
+    == "limit 10.05 -> market"
 }
 
 test "a scenario is compared with the last one, or with the original after a reset" {

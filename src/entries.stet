@@ -1,7 +1,7 @@
 // Turns rows of text into orders. The file of orders and the edited table both come through here.
 import ./appearance { is_invisible }
 import ./notation { Amount, Tick, amount_text, parse_time, to_ticks }
-import ./orders { Order, Shares, Side, is_valid_book }
+import ./orders { Limit, Order, Shares, Side, is_valid_book }
 
 // One order, as it was written.
 pub data Entry { id: Str, side: Str, shares: Str, limit: Str, time: Str }
@@ -11,9 +11,15 @@ pub spec fn Entry.says(self, order: Order, tick: Tick) -> Bool {
   @id == order.id
     and @side.lower_ascii() == order.side.name
     and @shares.to_int() == order.shares
-    and Amount.read(@limit) is some(amount)
-    and amount.units == order.limit * tick.units
+    and limit_says(@limit, order.limit, tick)
     and parse_time(@time) == order.time
+}
+
+spec fn limit_says(cell: Str, limit: Limit, tick: Tick) -> Bool {
+  match limit {
+    :market => cell.lower_ascii() == "market" or cell.lower_ascii() == "mkt"
+    :at(price) => Amount.read(cell) is some(amount) and amount.units == price * tick.units
+  }
 }
 
 pub data Mistake { line: Int, message: Text }
@@ -93,16 +99,22 @@ fn parse_order(line: Int, entry: Entry, tick: Tick) -> Order {
     else fail wrong_cell(line, "side", entry.side, "buy or sell")
   shares = parse_shares(entry.shares)
     else fail wrong_cell(line, "shares", entry.shares, "a positive whole number")
-  amount = Amount.read(entry.limit) else fail wrong_cell(line, "limit", entry.limit, "a price")
-  limit = to_ticks(amount, tick) else fail wrong_cell(
-    line,
-    "limit",
-    entry.limit,
-    "a positive multiple of the tick, {amount_text(tick)}",
-  )
+  limit = parse_limit(line, entry.limit, tick)
   time = parse_time(entry.time)
     else fail wrong_cell(line, "time", entry.time, "like 09:15, 09:15:30 or 09:15:30.250")
   Order { id: entry.id, side, shares, limit, time }
+}
+
+fn parse_limit(line: Int, cell: Str, tick: Tick) -> Limit {
+  if cell.lower_ascii() is "market" | "mkt" { return :market }
+  amount = Amount.read(cell) else fail wrong_cell(line, "limit", cell, "a price or market")
+  price = to_ticks(amount, tick) else fail wrong_cell(
+    line,
+    "limit",
+    cell,
+    "a positive multiple of the tick, {amount_text(tick)}",
+  )
+  :at(price)
 }
 
 // Stands in for any bytes of a saved table that aren't UTF-8.

@@ -1,4 +1,4 @@
-import ./samples { buy, chars_with }
+import ./samples { at_market, buy, chars_with }
 
 const plain = Entry { id: "a", side: "buy", shares: "1", limit: "1", time: "00:00" }
 
@@ -13,6 +13,16 @@ test "a number is never rounded or read in part" {
   expect collect([Entry { ..plain, shares }]) fails Mistakes { .. }
 
   limit = each("", "10.000000001", "10,50", "$10", "10.00.1", "92233720368.55")
+  expect collect([Entry { ..plain, limit }]) fails Mistakes { .. }
+}
+
+test "market or MKT, in any case, makes a market order" {
+  limit = each("market", "MARKET", "mArKeT", "MKT", "mkt", "Mkt")
+  expect collect([Entry { ..plain, limit }]) == [at_market("a", :buy, 1)]
+}
+
+test "nothing else makes a market order" {
+  limit = each("", "0", "m", "mk", "markets", "mkt1", "-market", "MOO", "M\u{212a}T")
   expect collect([Entry { ..plain, limit }]) fails Mistakes { .. }
 }
 

@@ -26,6 +26,17 @@ pub spec fn keeps_priority(fills: [Fill]) -> Bool {
   }
 }
 
+// No limit order gets a share while a market order is left short.
+pub spec fn market_goes_first(fills: [Fill]) -> Bool {
+  every short in fills {
+    every other in fills {
+      if short.order.limit is :market and short.shares < short.order.shares {
+        other.order.limit is :market or other.shares == 0
+      }
+    }
+  }
+}
+
 // An order only gets shares if every order that's listed before it is filled in full.
 pub spec fn fills_in_turn(fills: [Fill]) -> Bool {
   every later in 0..fills.size {
@@ -59,6 +70,7 @@ pub fn allocate(queue: Queue, opening: Price?, volume: Int) -> List<Fill> {
   claim result.sum(fill => fill.shares) == volume
   claim keeps_limits(result, opening)
   claim keeps_priority(result)
+  claim market_goes_first(result)
   claim fills_in_turn(result)
   claim only_last_is_partial(result)
 

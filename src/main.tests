@@ -82,6 +82,64 @@ test "a stock can have a finer tick" with scenarios {
   })
 }
 
+// Reports on a book of ACME's that has these rows.
+fn run_book(rows: [Str], options: Str) -> CommandResult {
+  var file = "symbol,id,side,shares,limit,time\n"
+  for row in rows { file.add("ACME,{row}\n") }
+  write_file("book.csv", file)
+  run_command("book.csv ACME {options} --no-edit")
+}
+
+test "market orders are filled before limit orders" with scenarios {
+  with_tool(() => {
+    rows = [
+      "B1,buy,500,10.05,09:00:00",
+      "S1,sell,400,9.98,09:01:00",
+      "S2,sell,300,10.05,09:02:00",
+      "B2,buy,300,MKT,09:20:00",
+      "S3,sell,50,market,09:25:00",
+      "B3,buy,200,10.00,09:26:00",
+    ]
+    stdout = """
+      ACME opens at 10.05 (reference 10.00).
+      Volume: 750 shares. Imbalance: 50 to buy.
+
+      Fills (5 of 6 orders)
+      id  side  shares   limit  time      filled
+      B2  buy      300  market  09:20:00     300
+      B1  buy      500   10.05  09:00:00     450  partial
+      S3  sell      50  market  09:25:00      50
+      S1  sell     400    9.98  09:01:00     400
+      S2  sell     300   10.05  09:02:00     300
+
+      Pivotal orders (2)
+      id  side  shares  limit  time      price without it
+      B1  buy      500  10.05  09:00:00             10.00
+      S2  sell     300  10.05  09:02:00             10.01
+
+      """
+    expect run_book(rows, "-r 10.00") == CommandResult { stdout }
+  })
+}
+
+test "an empty limit is still a mistake" with scenarios {
+  with_tool(() => {
+    stderr = "pivotal: book.csv:3: the limit must be a price or market, not \"\"\n"
+    expect run_book(["M1,buy,300,market,09:00:00", "S1,sell,300,,09:01:00"], "-r 10.00")
+      == CommandResult { exit_code: 2, stderr }
+  })
+}
+
+test "market orders can't push the price above the largest limit" with scenarios {
+  with_tool(() => {
+    // One tick above B's limit, there would be no imbalance.
+    (limit, price) = each(("92233720368.53", "92233720368.54"), ("92233720368.54", "10.00"))
+    limit_row = "B,buy,1,{limit},09:00"
+    expect run_book(["M,buy,5,market,09:00", "S,sell,5,market,09:00", limit_row], "-r 10").stdout
+      .starts_with("ACME opens at {price} ")
+  })
+}
+
 fn refusal(arguments: Str) -> Text {
   outcome = run_command(arguments)
   expect outcome.exit_code == 2 and outcome.stdout == ""
@@ -151,7 +209,9 @@ test "a scenario's last tie goes to the stock's reference price, in its own tick
 test "a table with a mistake gives no results, and reopens as it was saved" with scenarios {
   with_tool(() => {
     outcome = explore_acme(["9.98>9.9x", "9.9x>10.05"], answers: "e\n")
-    expect outcome.stderr.contains("pivotal: line 8: the limit must be a price, not \"9.9x\"\n")
+    expect outcome.stderr.contains(
+      "pivotal: line 8: the limit must be a price or market, not \"9.9x\"\n"
+    )
     expect outcome.exit_code == 0 and prices_in(outcome) == "10.02 10.03"
 
     abandoned = explore_acme(["9.98>9.9x"], answers: "q\n")

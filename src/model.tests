@@ -1,17 +1,33 @@
 // A slow and obvious auction, written from the spec's words. It calls none of the program's code.
-import ./orders { Order, Price }
+import ./orders { Order, Price, Side }
 import ./samples { Setup, top_price }
+
+fn is_willing(order: Order, price: Price) -> Bool {
+  match order.limit {
+    :market => true
+    :at(limit) => if order.side == :buy { price <= limit } else { price >= limit }
+  }
+}
+
+pub fn willing_shares(orders: [Order], side: Side, price: Price) -> Int {
+  orders.filter(order => order.side == side and is_willing(order, price)).sum(order => order.shares)
+}
+
+// Market orders come first, then the best limits, and then the earliest times.
+pub fn rank(order: Order) -> (Int, Int, Int) {
+  match order.limit {
+    :market => (0, 0, order.time)
+    :at(limit) => (1, if order.side == :buy { -limit } else { limit }, order.time)
+  }
+}
 
 // Tries every price, up to one that's above all the limits and reference prices of the samples.
 pub fn opening_price(orders: [Order], setup: Setup) -> Price? {
   var ranked = List<(Int, Int, Int, Price)>()
   for price in 1..=top_price + 1 {
     if setup.ceiling is some(ceiling) and price > ceiling { continue }
-    wanted =
-      orders.filter(order => order.side == :buy and price <= order.limit).sum(order => order.shares)
-    for_sale = orders
-      .filter(order => order.side == :sell and price >= order.limit)
-      .sum(order => order.shares)
+    wanted = willing_shares(orders, :buy, price)
+    for_sale = willing_shares(orders, :sell, price)
     traded = min(wanted, for_sale)
     if traded == 0 { continue }
     ranked.push((-traded, (wanted - for_sale).abs(), (price - setup.reference).abs(), price))
@@ -25,19 +41,19 @@ pub fn filled_shares(orders: [Order], opening: Price?) -> List<Int> {
   var filled = List.filled(orders.size, 0)
   price = opening else return filled
 
-  var bids = List<(Int, Int, Int)>(), offers = List<(Int, Int, Int)>()
+  var bids = List<((Int, Int, Int), Int)>(), offers = List<((Int, Int, Int), Int)>()
   for at, order in orders {
+    if not is_willing(order, price) { continue }
     for _ in 0..order.shares {
-      if order.side == :buy and price <= order.limit { bids.push((-order.limit, order.time, at)) }
-      if order.side == :sell and price >= order.limit { offers.push((order.limit, order.time, at)) }
+      if order.side == :buy { bids.push((rank(order), at)) } else { offers.push((rank(order), at)) }
     }
   }
 
   bids.sort()
   offers.sort()
   for pair in 0..min(bids.size, offers.size) {
-    filled[bids[pair].2] += 1
-    filled[offers[pair].2] += 1
+    filled[bids[pair].1] += 1
+    filled[offers[pair].1] += 1
   }
 
   filled

@@ -1,6 +1,6 @@
 // How prices and times are written. Nothing is rounded, since that could change who trades.
 import time
-import ./orders { Price, Time }
+import ./orders { Limit, Price, Time }
 
 pub type Amount = Decimal(8)
 
@@ -34,6 +34,13 @@ pub fn price_text(price: Price, tick: Tick) -> Text {
   match amount_text(tick).cut('.').1 {
     some(places) => "{whole}.{fraction.first_bytes(places.size)}"
     none => whole
+  }
+}
+
+pub fn limit_text(limit: Limit, tick: Tick) -> Text {
+  match limit {
+    :market => "market"
+    :at(price) => price_text(price, tick)
   }
 }
 

@@ -93,7 +93,7 @@ test "every wrong row is reported" {
     ACME,two words,buy,1,10,09:00
     ACME,b,hold,1,10,09:00
     ACME,c,buy,0,10,09:00
-    ACME,d,buy,1,MKT,09:00
+    ACME,d,buy,1,MOO,09:00
     ACME,e,buy,1,10.005,09:00
     ACME,f,buy,1,10,9am
     ,g,buy,1,10,09:00
@@ -104,7 +104,7 @@ test "every wrong row is reported" {
     `4: the id must be one printable word that doesn't start with #, not "two words"`,
     `5: the side must be buy or sell, not "hold"`,
     `6: the shares must be a positive whole number, not "0"`,
-    `7: the limit must be a price, not "MKT"`,
+    `7: the limit must be a price or market, not "MOO"`,
     `8: the limit must be a positive multiple of the tick, 0.01, not "10.005"`,
     `9: the time must be like 09:15, 09:15:30 or 09:15:30.250, not "9am"`,
     "10: the symbol is missing",

@@ -3,7 +3,7 @@ import unicode
 import ./appearance { has_line_break }
 import ./auctions { Auction }
 import ./entries { Collector, Entry }
-import ./notation { Tick, amount_text, price_text, time_text }
+import ./notation { Tick, amount_text, limit_text, price_text, time_text }
 import ./orders { Order, is_valid_book }
 import ./report { Stock, opening_text }
 
@@ -12,7 +12,7 @@ import ./report { Stock, opening_text }
 pub fn write_table(original: Auction, stock: Stock) -> Text {
   var rows: List<List<Text>> = [["# id", "side", "shares", "limit", "time"]]
   for order in original.orders {
-    limit = price_text(order.limit, stock.tick)
+    limit = limit_text(order.limit, stock.tick)
     rows.push([order.id, order.side.name, "{order.shares}", limit, time_text(order.time)])
   }
 
@@ -23,7 +23,7 @@ pub fn write_table(original: Auction, stock: Stock) -> Text {
     # {stock.symbol}: reference price {reference}, tick {amount_text(stock.tick)}
     # The original book opens at {opening_text(original.price, stock.tick)}.
     # Delete, add or change orders, then save and close the editor to recompute.
-    # Columns needn't line up. A word that starts with # begins a comment.
+    # A limit may be market. Columns needn't line up. A word that starts with # begins a comment.
     """
   "{preamble}\n\n{unicode.format_table(rows, [:left, :left, :right, :right])}"
 }

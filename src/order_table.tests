@@ -1,5 +1,5 @@
 import ./entries { Mistake, Mistakes }
-import ./orders { Price, Shares, Side, Time }
+import ./orders { Limit, Price, Shares, Side, Time }
 import ./report { Symbol }
 import ./samples { SmallOrder, around, book_of, buy, sell }
 
@@ -14,7 +14,7 @@ test "the table has a line for each order, and marks the pivotal ones" {
     # ACME: reference price 10.00, tick 0.01
     # The original book opens at 10.00.
     # Delete, add or change orders, then save and close the editor to recompute.
-    # Columns needn't line up. A word that starts with # begins a comment.
+    # A limit may be market. Columns needn't line up. A word that starts with # begins a comment.
 
     # id  side  shares  limit  time
     B1    buy     1500  10.05  00:00:00         # pivotal in the original book
@@ -22,6 +22,17 @@ test "the table has a line for each order, and marks the pivotal ones" {
     S2    sell       5  11.00  00:00:00
 
     """
+}
+
+test "a market order is written as market, aligned as a price is" {
+  orders = read_table("a buy 1 MKT 09:00\nb buy 1 9.98 09:00\nc buy 1 1000 09:00", tick: 0.01)
+  expect table_of(orders).ends_with("""
+    # id  side  shares    limit  time
+    a     buy        1   market  09:00:00
+    b     buy        1     9.98  09:00:00
+    c     buy        1  1000.00  09:00:00
+
+    """)
 }
 
 test "a table that wasn't edited gives the same book" (drawn: List<SmallOrder>) {
@@ -32,10 +43,11 @@ test "a table that wasn't edited gives the same book" (drawn: List<SmallOrder>) 
 test "an order of any size, limit and time survives the table" (
   side: Side,
   shares: Shares,
-  limit: Price,
+  limit: Limit,
+  reference: Price,
   time: Time,
 ) {
-  stock = Stock { symbol: "ACME", tick: 0.00000001, terms: around(limit) }
+  stock = Stock { symbol: "ACME", tick: 0.00000001, terms: around(reference) }
   orders = [Order { id: "a", side, shares, limit, time }]
   expect read_table(write_table(Auction.run(orders, stock.terms), stock), stock.tick) == orders
 }

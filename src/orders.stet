@@ -1,4 +1,4 @@
-// A limit order, and its place in the queue.
+// An order, and its place in the queue.
 
 // The auction counts prices in ticks, so all of its arithmetic is on integers.
 pub type Price = Int where it >= 1
@@ -8,31 +8,38 @@ pub type Shares = Int where it >= 1
 pub type Time = Int where 0 <= it < 86_400_000_000_000
 
 pub type Side = buy | sell
-pub data Order { id: Text, side: Side, shares: Shares, limit: Price, time: Time }
+pub type Limit = market | at(Price)
+pub data Order { id: Text, side: Side, shares: Shares, limit: Limit, time: Time }
 
 // Returns whether the order's limit lets it trade at this price.
 pub fn Order.accepts(self, price: Price) -> Bool {
-  claim if @side == :buy { result == (price <= @limit) }
-  claim if @side == :sell { result == (price >= @limit) }
+  claim if @limit is :market { result }
+  claim if @side == :buy and @limit is :at(limit) { result == (price <= limit) }
+  claim if @side == :sell and @limit is :at(limit) { result == (price >= limit) }
 
+  :at(limit) = @limit else return true
   match @side {
-    :buy => price <= @limit
-    :sell => price >= @limit
+    :buy => price <= limit
+    :sell => price >= limit
   }
 }
 
 // Among the orders of one side, the one with the lowest key is filled first.
 pub fn Order.priority_key(self) -> (Int, Int) {
+  :at(limit) = @limit else return (Int.min_value(), @time)
   match @side {
-    :buy => (-@limit, @time)
-    :sell => (@limit, @time)
+    :buy => (-limit, @time)
+    :sell => (limit, @time)
   }
 }
 
-// `first` has a better limit than `second`, or the same limit and an earlier time.
+// `first` has a better limit than `second`, or the same limit and an earlier time. A market order
+// counts as better than any limit.
 pub spec fn outranks(first: Order, second: Order) -> Bool {
   if first.limit == second.limit { return first.time < second.time }
-  if first.side == :buy { first.limit > second.limit } else { first.limit < second.limit }
+  :at(first_limit) = first.limit else return true
+  :at(second_limit) = second.limit else return false
+  if first.side == :buy { first_limit > second_limit } else { first_limit < second_limit }
 }
 
 // The shares that one side of the book is willing to trade at a price.

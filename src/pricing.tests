@@ -1,5 +1,6 @@
 import ./model
-import ./samples { Setup, SmallOrder, around, book_of, buy, sell }
+import ./orders { Side }
+import ./samples { Setup, SmallOrder, around, at_market, book_of, buy, sell }
 
 fn price_of(orders: [Order], reference: Price) -> Price? {
   Book.new(orders).opening_price(around(reference))
@@ -46,6 +47,12 @@ test "no price above the ceiling is chosen" {
   expect book.opening_price(Terms { reference: 5, ceiling: 15 }) == 15
   expect book.opening_price(Terms { reference: 5, ceiling: 14 }) == 10
   expect book.opening_price(Terms { reference: 5, ceiling: 9 }) is none
+}
+
+test "a book of market orders opens at the reference, if it has both sides" {
+  reference = each(1, 10, Int.max_value())
+  expect price_of([at_market("a", :buy, 5), at_market("b", :sell, 3)], reference) == reference
+  expect price_of([at_market("a", each(Side.all), 5)], reference) is none
 }
 
 test "the price matches the model's" (drawn: List<SmallOrder>, setup: Setup) {

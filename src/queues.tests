@@ -1,4 +1,5 @@
-import ./samples { SmallOrder, SmallPrice, book_of, buy, sell }
+import ./model
+import ./samples { SmallOrder, SmallPrice, at_market, book_of, buy, sell }
 
 fn queued_ids(book: [Order], side: Side) -> Text {
   Queue.new(book, side).orders.map(order => copy order.id).join(" ")
@@ -21,13 +22,22 @@ test "orders with the same limit and time keep the book's order" {
   expect queued_ids([buy("c", 1, 10), buy("a", 9, 10), buy("b", 5, 10)], :buy) == "c a b"
 }
 
+test "market orders come before the most extreme limit, by time and then by row" {
+  side = each(Side.all)
+  book = [
+    if side == :buy { buy("limit", 1, Int.max_value()) } else { sell("limit", 1, 1) },
+    at_market("late", side, 1, time: 2),
+    at_market("upper", side, 1, time: 1),
+    at_market("lower", side, 1, time: 1),
+  ]
+  expect queued_ids(book, side) == "upper lower late limit"
+}
+
 test "a side offers the shares of each order whose limit allows the price" (
   drawn: List<SmallOrder>,
   price: SmallPrice,
 ) {
   book = book_of(drawn)
-  buys = book.filter(order => order.side == :buy and order.limit >= price)
-  sells = book.filter(order => order.side == :sell and order.limit <= price)
-  expect Queue.new(book, :buy).shares_at(price) == buys.sum(order => order.shares)
-  expect Queue.new(book, :sell).shares_at(price) == sells.sum(order => order.shares)
+  expect Queue.new(book, :buy).shares_at(price) == model.willing_shares(book, :buy, price)
+  expect Queue.new(book, :sell).shares_at(price) == model.willing_shares(book, :sell, price)
 }

@@ -2,7 +2,7 @@
 import unicode
 import ./appearance { has_line_break }
 import ./auctions { Auction }
-import ./notation { Tick, price_text, time_text }
+import ./notation { Tick, limit_text, price_text, time_text }
 import ./orders { Order, Price }
 import ./terms { Terms }
 
@@ -67,7 +67,7 @@ fn order_cells(order: Order, tick: Tick) -> List<Text> {
     order.id,
     order.side.name,
     order.shares.with_commas(),
-    price_text(order.limit, tick),
+    limit_text(order.limit, tick),
     time_text(order.time),
   ]
 }

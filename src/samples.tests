@@ -4,11 +4,15 @@ import ./orders { Order, Price, Shares, Side, Time }
 import ./terms { Terms }
 
 pub fn buy(id: Str, shares: Shares, limit: Price, time: Time = 0) -> Order {
-  Order { id, side: :buy, shares, limit, time }
+  Order { id, side: :buy, shares, limit: :at(limit), time }
 }
 
 pub fn sell(id: Str, shares: Shares, limit: Price, time: Time = 0) -> Order {
-  Order { id, side: :sell, shares, limit, time }
+  Order { id, side: :sell, shares, limit: :at(limit), time }
+}
+
+pub fn at_market(id: Str, side: Side, shares: Shares, time: Time = 0) -> Order {
+  Order { id, side, shares, limit: :market, time }
 }
 
 // Terms that allow every price.
@@ -19,7 +23,10 @@ pub const top_price = 9
 pub type SmallPrice = Int where 1 <= it <= top_price
 type SmallShares = Int where 1 <= it <= 4
 type SmallTime = Int where 0 <= it <= 3
-pub data SmallOrder { side: Side, shares: SmallShares, limit: SmallPrice, time: SmallTime }
+
+// 0 stands for a market order. They're kept few, so that most books still turn on their limits.
+type SmallLimit = Int where 0 <= it <= top_price
+pub data SmallOrder { side: Side, shares: SmallShares, limit: SmallLimit, time: SmallTime }
 
 // The reference price, and what limits the choice of price.
 pub data Setup { reference: SmallPrice, ceiling: SmallPrice? = none }
@@ -32,7 +39,7 @@ pub fn Setup.terms(self) -> Terms {
 pub fn book_of(drawn: [SmallOrder]) -> List<Order> {
   List.filled_by(drawn.size, at => {
     SmallOrder { side, shares, limit, time } = drawn[at]
-    Order { id: "o{at}", side, shares, limit, time }
+    Order { id: "o{at}", side, shares, limit: if limit == 0 { :market } else { :at(limit) }, time }
   })
 }
 

@@ -38,7 +38,7 @@ pub fn Market.cells(self, order: Order) -> List<Text> {
     order.id,
     order.side.name,
     "{order.shares * @lot.shares}",
-    @price_text(order.limit),
+    if order.limit is :at(price) { @price_text(price) } else { "market" },
     time_text(order),
   ]
 }
@@ -59,10 +59,7 @@ fn Market.outcomes(self, book: [Order]) -> List<Outcome> {
     Outcome { order: book[at], filled: filled[at], is_pivotal: pivots.any(pivot => pivot.0 == at) }
   })
 
-  outcomes.sorted_by(outcome => {
-    order = outcome.order
-    if order.side == :buy { (0, -order.limit, order.time) } else { (1, order.limit, order.time) }
-  })
+  outcomes.sorted_by(outcome => (outcome.order.side == :sell, model.rank(outcome.order)))
 }
 
 fn Market.volume(self, book: [Order]) -> Text {
@@ -71,10 +68,8 @@ fn Market.volume(self, book: [Order]) -> Text {
 
 fn Market.imbalance(self, book: [Order]) -> Text {
   price = model.opening_price(book, @setup) else return "none"
-  bid = book.filter(order => order.side == :buy and order.limit >= price).sum(order => order.shares)
-  ask = book
-    .filter(order => order.side == :sell and order.limit <= price)
-    .sum(order => order.shares)
+  bid = model.willing_shares(book, :buy, price)
+  ask = model.willing_shares(book, :sell, price)
   if bid > ask { return "{@shares_text(bid - ask)} to buy" }
   if ask > bid { return "{@shares_text(ask - bid)} to sell" }
   "none"
