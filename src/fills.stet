@@ -93,3 +93,8 @@ pub fn allocate(queue: Queue, opening: Price?, volume: Int) -> List<Fill> {
 
   fills
 }
+
+// Returns the market orders' shares that didn't trade.
+pub fn market_shortfall(fills: [Fill]) -> Int {
+  fills.sum(fill => if fill.order.limit is :market { fill.order.shares - fill.shares } else { 0 })
+}

@@ -122,6 +122,67 @@ test "market orders are filled before limit orders" with scenarios {
   })
 }
 
+test "a book of market orders opens at the reference, and some are left unfilled" with scenarios {
+  with_tool(() => {
+    rows = [
+      "M1,sell,1000,Market,09:10:00",
+      "M2,sell,1000,mkt,09:10:00",
+      "M3,buy,700,market,09:15:00",
+    ]
+    stdout = """
+      ACME opens at 10.00 (reference 10.00).
+      Volume: 700 shares. Imbalance: 1,300 to sell.
+      Market orders left unfilled: 1,300 to sell.
+
+      Fills (2 of 3 orders)
+      id  side  shares   limit  time      filled
+      M3  buy      700  market  09:15:00     700
+      M1  sell   1,000  market  09:10:00     700  partial
+
+      Pivotal orders (1)
+      id  side  shares   limit  time      price without it
+      M3  buy      700  market  09:15:00          no price
+
+      """
+    expect run_book(rows, "-r 10.00") == CommandResult { stdout }
+  })
+}
+
+const thin_book: List<Str> = [
+  "B1,buy,200,10.10,09:00:00",
+  "M1,buy,700,market,09:10:00",
+  "M2,buy,500,MKT,09:05:00",
+  "S1,sell,400,10.00,09:01:00",
+  "S2,sell,300,10.20,09:02:00",
+  "S3,sell,100,99.00,09:03:00",
+]
+
+test "market orders can run through a thin book" with scenarios {
+  with_tool(() => {
+    stdout = """
+      ACME opens at 99.00 (reference 10.00).
+      Volume: 800 shares. Imbalance: 400 to buy.
+      Market orders left unfilled: 400 to buy.
+
+      Fills (5 of 6 orders)
+      id  side  shares   limit  time      filled
+      M2  buy      500  market  09:05:00     500
+      M1  buy      700  market  09:10:00     300  partial
+      S1  sell     400   10.00  09:01:00     400
+      S2  sell     300   10.20  09:02:00     300
+      S3  sell     100   99.00  09:03:00     100
+
+      Pivotal orders (3)
+      id  side  shares   limit  time      price without it
+      M1  buy      700  market  09:10:00             10.20
+      M2  buy      500  market  09:05:00             10.20
+      S3  sell     100   99.00  09:03:00             10.20
+
+      """
+    expect run_book(thin_book, "-r 10.00") == CommandResult { stdout }
+  })
+}
+
 test "an empty limit is still a mistake" with scenarios {
   with_tool(() => {
     stderr = "pivotal: book.csv:3: the limit must be a price or market, not \"\"\n"

@@ -2,6 +2,7 @@
 import unicode
 import ./appearance { has_line_break }
 import ./auctions { Auction }
+import ./fills { market_shortfall }
 import ./notation { Tick, limit_text, price_text, time_text }
 import ./orders { Order, Price }
 import ./terms { Terms }
@@ -16,13 +17,14 @@ const order_headings: List<Text> = ["id", "side", "shares", "limit", "time"]
 const alignments: List<unicode.Align> = [:left, :left, :right, :right, :left, :right]
 
 pub fn report(auction: Auction, stock: Stock) -> Text {
-  price =
-    auction.price else return "{stock.symbol} has no opening price, since no shares can trade.\n"
+  remarks = shortfall_line(auction)
+  price = auction.price
+    else return "{stock.symbol} has no opening price, since no shares can trade.\n{remarks}"
 
   var text = "{stock.symbol} opens at {price_text(price, stock.tick)} "
   text.add("(reference {price_text(auction.terms.reference, stock.tick)}).\n")
   text.add("Volume: {auction.volume.with_noun("share")}. Imbalance: {imbalance_text(auction)}.\n")
-  "{text}\n{fills_section(auction, stock.tick)}\n{pivots_section(auction, stock.tick)}"
+  "{text}{remarks}\n{fills_section(auction, stock.tick)}\n{pivots_section(auction, stock.tick)}"
 }
 
 pub fn opening_text(opening: Price?, tick: Tick) -> Text {
@@ -33,6 +35,21 @@ pub fn imbalance_text(auction: Auction) -> Text {
   if auction.surplus == 0 { return "none" }
   side = if auction.surplus > 0 { "buy" } else { "sell" }
   "{auction.surplus.abs().with_commas()} to {side}"
+}
+
+// Only one side's market orders can be left short, since they'd trade with the other's.
+fn shortfall_line(auction: Auction) -> Text {
+  to_buy = market_shortfall(auction.buys)
+  to_sell = market_shortfall(auction.sells)
+  if to_buy > 0 {
+    return "Market orders left unfilled: {to_buy.with_commas()} to buy.\n"
+  }
+
+  if to_sell > 0 {
+    return "Market orders left unfilled: {to_sell.with_commas()} to sell.\n"
+  }
+
+  ""
 }
 
 fn fills_section(auction: Auction, tick: Tick) -> Text {

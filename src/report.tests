@@ -1,4 +1,4 @@
-import ./samples { around, buy, sell }
+import ./samples { around, at_market, buy, sell }
 
 fn report_on(orders: [Order]) -> Text {
   report(Auction.run(orders, around(1000)), Stock { symbol: "X", tick: 0.01, terms: around(1000) })
@@ -31,4 +31,9 @@ test "a single share counts as a fill, a shortfall or an imbalance" {
 test "the report says so when no order is pivotal" {
   text = report_on([buy("a", 1, 1000), buy("b", 1, 1000), sell("s", 1, 1000), sell("t", 1, 1000)])
   expect text.contains("Imbalance: none.\n") and text.ends_with("\nNo order is pivotal.\n")
+}
+
+test "market orders with nobody to trade with are all left unfilled" {
+  expect report_on([at_market("a", :sell, 1000), at_market("b", :sell, 1), sell("c", 5, 1000)])
+    == "X has no opening price, since no shares can trade.\nMarket orders left unfilled: 1,001 to sell.\n"
 }

@@ -1,7 +1,7 @@
 // What a session should print, worked out from the model. It calls none of the program's code.
 // Columns are one space apart here, since other tests check how they line up.
 import ./model
-import ./orders { Order, Price }
+import ./orders { Order, Price, Side }
 import ./samples { Setup }
 
 // Each tick, as a count of its last decimal place.
@@ -75,17 +75,32 @@ fn Market.imbalance(self, book: [Order]) -> Text {
   "none"
 }
 
+// The lines that follow the volume.
+fn Market.remarks(self, book: [Order]) -> List<Text> {
+  var lines = List<Text>()
+  for side in Side.all {
+    short = @outcomes(book)
+      .filter(outcome => outcome.order.side == side and outcome.order.limit == :market)
+      .sum(outcome => outcome.order.shares - outcome.filled)
+    if short > 0 {
+      lines.push("Market orders left unfilled: {@shares_text(short)} to {side.name}.")
+    }
+  }
+
+  lines
+}
+
 pub fn Market.report(self, book: [Order]) -> List<Text> {
-  price = model.opening_price(book, @setup)
-    else return ["X has no opening price, since no shares can trade."]
+  no_price: List<Text> = ["X has no opening price, since no shares can trade."]
+  price = model.opening_price(book, @setup) else return no_price + @remarks(book)
   noun = if @volume(book) == "1" { "share" } else { "shares" }
   traded = @outcomes(book).filter(outcome => outcome.filled > 0)
   var lines: List<Text> = [
     "X opens at {@price_text(price)} (reference {@price_text(@setup.reference)}).",
     "Volume: {@volume(book)} {noun}. Imbalance: {@imbalance(book)}.",
-    "Fills ({traded.size} of {book.size} orders)",
-    "id side shares limit time filled",
   ]
+  lines += @remarks(book)
+  lines += ["Fills ({traded.size} of {book.size} orders)", "id side shares limit time filled"]
   for outcome in traded {
     mark = if outcome.filled < outcome.order.shares { " partial" } else { "" }
     lines.push("{@row(outcome.order)} {@shares_text(outcome.filled)}{mark}")
