@@ -20,6 +20,7 @@ None.
 - A limit of `market` or `MKT`, in any case, makes a market order, and is always written back as `market`. An empty limit is a mistake.
 - Among market orders the earlier time goes first, and then the higher row.
 - `--collar` takes a percent above 0 and at most 100, with up to two decimal places. It allows the positive multiples of the tick that are no further from the reference than that percent of the reference, exactly, ends included.
+- The percent is read as a price is, by its value, so 2.750, +5 and 1e1 are accepted.
 - Orders with limits outside the collar stay in the book, and trade if they accept the price.
 - Every scenario uses the same collar. The table's first comment gives its ends, and its opening comments say that a limit can be `market`.
 - Neither a price nor a collar's end goes above the largest limit that's accepted, which is the last multiple of the tick up to 92233720368.54775807.

@@ -25,6 +25,11 @@ pub type Auction {
   // Of the allowed prices, this one executes the most shares, and then has the smallest imbalance,
   // and then is nearest to the reference price.
   claim opens_at(@orders, @terms, @price)
+  // However thin the book is, it never opens outside the collar, or above the largest limit.
+  claim if @price is some(price) {
+    price <= @terms.ceiling
+      and if @terms.collar is some(collar) { collar.low <= price <= collar.high }
+  }
   claim if @price is some(price) {
     @volume == pricing.volume(@orders, price)
       and @surplus == offered(@orders, :buy, price) - offered(@orders, :sell, price)

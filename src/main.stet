@@ -1,4 +1,4 @@
-// pivotal FILE SYMBOL --reference PRICE [--tick PRICE] [--no-edit]
+// pivotal FILE SYMBOL --reference PRICE [--tick PRICE] [--collar PERCENT] [--no-edit]
 must be proved
 
 import cli
@@ -12,7 +12,7 @@ import ./order_file { file_lists, read_book }
 import ./orders { Order }
 import ./report { Stock, Symbol, report }
 import ./session { NoEditor, explore }
-import ./terms { Terms }
+import ./terms { Percent, Terms }
 
 // The program changes no file but the editor's temporary one.
 claim never uses files except [files.read, user.any_editor]
@@ -24,6 +24,7 @@ claim before run(original, stock, _) {
       and stock.tick == options.tick
       and stock.terms.reference * stock.tick.units == options.reference.units
       and stock.terms.ceiling == largest_limit(options.tick)
+      and stock.terms.has_collar_of(options.collar)
       and original.terms == stock.terms
       and any io.read_text(path, _) returned text {
         path == options.file.path() and file_lists(text, stock.symbol, stock.tick, original.orders)
@@ -37,11 +38,16 @@ data Options {
   symbol: Symbol,     // the stock whose book to open
   reference: Amount,  // the price that breaks the last tie, such as the previous close
   tick: Tick = 0.01,  // the step from one price to the next
+  collar: Percent?,   // keep the price within this percent of the reference, such as 2.75
   no_edit: Bool,      // report on the book as it is, without opening an editor
 }
 
 Options is cli.Cli {
-  file as "FILE", symbol as "SYMBOL", reference as "-r --reference PRICE", tick as "--tick PRICE"
+  file as "FILE",
+  symbol as "SYMBOL",
+  reference as "-r --reference PRICE",
+  tick as "--tick PRICE",
+  collar as "--collar PERCENT"
 }
 
 // The reasons why there's no book to study.
@@ -84,7 +90,7 @@ fn main() -> u8 {
     )
   }
 
-  terms = Terms { reference, ceiling: largest_limit(options.tick) }
+  terms = Terms.new(reference, largest_limit(options.tick), options.collar)
   stock = Stock { symbol: options.symbol, tick: options.tick, terms }
   orders = load_book(options.file.path(), stock) catch e {
     for message in e.messages { Log.line("pivotal: {system.unquoted_line(message)}") }

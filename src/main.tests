@@ -220,6 +220,20 @@ test "bad input is refused" with scenarios {
   })
 }
 
+test "a collar is a percent above 0 and at most 100, with up to two decimal places" with scenarios {
+  with_tool(() => {
+    rows = ["B1,buy,300,10.00,09:00:00", "S1,sell,300,10.00,09:01:00"]
+    for percent in ["0", "0.00", "-5", "100.01", "2.755", "0.001", "5%", "five", "nan", "''"] {
+      outcome = run_book(rows, "-r 10.00 --collar {percent}")
+      expect outcome.exit_code == 2 and outcome.stdout == "" and outcome.stderr.contains("--collar")
+    }
+
+    for percent in ["0.01", "2.750", "100", "100.00"] {
+      expect run_book(rows, "-r 10.00 --collar {percent}").exit_code == 0
+    }
+  })
+}
+
 test "every wrong row of the file is reported" with scenarios {
   with_tool(() => {
     write_file("bad.csv", example.utf8_lossy().replace(",sell,300,", ",short,300,"))
@@ -253,6 +267,14 @@ test "an added order takes part, and the end of the input quits" with scenarios 
   with_tool(() => {
     outcome = explore_acme(["# id>NEW buy 5000 10.10 09:29 #"])
     expect outcome.exit_code == 0 and prices_in(outcome) == "10.02 10.06"
+  })
+}
+
+test "every scenario keeps to the collar" with scenarios {
+  with_tool(() => {
+    write_file("edits", "# id>NEW buy 5000 MKT 09:29 #\n10.04>10.03")
+    outcome = run_command("EDITOR=vi orders.csv ACME -r 10 --collar 0.1", input: "r\n")
+    expect outcome.exit_code == 0 and prices_in(outcome) == "10.01 10.01 10.01"
   })
 }
 

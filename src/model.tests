@@ -21,11 +21,23 @@ pub fn rank(order: Order) -> (Int, Int, Int) {
   }
 }
 
-// Tries every price, up to one that's above all the limits and reference prices of the samples.
+// Stops at a price that's above all the limits, reference prices and collars of the samples.
+pub fn allowed_prices(setup: Setup) -> List<Price> {
+  var prices = List<Price>()
+  for price in 1..=2 * top_price + 1 {
+    if setup.ceiling is some(ceiling) and price > ceiling { continue }
+    distance = (price - setup.reference).abs()
+    if setup.collar is some(percent) and distance * 100 > percent * setup.reference { continue }
+    prices.push(price)
+  }
+
+  prices
+}
+
+// Tries every allowed price.
 pub fn opening_price(orders: [Order], setup: Setup) -> Price? {
   var ranked = List<(Int, Int, Int, Price)>()
-  for price in 1..=top_price + 1 {
-    if setup.ceiling is some(ceiling) and price > ceiling { continue }
+  for price in allowed_prices(setup) {
     wanted = willing_shares(orders, :buy, price)
     for_sale = willing_shares(orders, :sell, price)
     traded = min(wanted, for_sale)

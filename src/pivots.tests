@@ -1,5 +1,5 @@
 import ./model
-import ./samples { Setup, SmallOrder, around, book_of, buy, sell }
+import ./samples { Setup, SmallOrder, around, at_market, book_of, buy, sell }
 
 fn pivots_of(orders: [Order], terms: Terms) -> List<(Int, Price?)> {
   book = Book.new(orders)
@@ -18,6 +18,12 @@ test "an order that gets no shares can be pivotal, through the imbalance" {
 
 test "a book that doesn't cross has no pivotal orders" {
   expect pivots_of([buy("a", 5, 9), sell("b", 5, 10)], around(10)).is_empty()
+}
+
+test "the price without an order keeps to the same collar" {
+  orders = [at_market("a", :buy, 5), sell("near", 5, 10), sell("stray", 5, 99)]
+  expect pivots_of(orders, around(10)) == [(0, none), (1, some(99))]
+  expect pivots_of(orders, Terms.new(10, 999, percent: 50)) == [(0, none), (1, none)]
 }
 
 test "the pivotal orders match the model's" (drawn: List<SmallOrder>, setup: Setup) {

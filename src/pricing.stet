@@ -119,11 +119,11 @@ fn Book.peak(self, terms: Terms, without: Size?) -> Price {
   claim is_peak(@remaining(without), terms, result)
 
   spec orders = @remaining(without)
-  var low: Price = 1, high = terms.ceiling
+  var low = terms.lowest(), high = terms.highest()
   while high - low > 1 {
-    invariant low <= high <= terms.ceiling
-    invariant low == 1 or offered(orders, :buy, low) >= offered(orders, :sell, low)
-    invariant high == terms.ceiling or offered(orders, :buy, high) < offered(orders, :sell, high)
+    invariant terms.lowest() <= low <= high <= terms.highest()
+    invariant low == terms.lowest() or offered(orders, :buy, low) >= offered(orders, :sell, low)
+    invariant high == terms.highest() or offered(orders, :buy, high) < offered(orders, :sell, high)
 
     middle = low + (high - low) / 2
     depth = @depth(middle, without)

@@ -55,6 +55,14 @@ test "a book of market orders opens at the reference, if it has both sides" {
   expect price_of([at_market("a", each(Side.all), 5)], reference) is none
 }
 
+test "a collar's nearest end wins if the book crosses beyond it" {
+  terms = Terms.new(reference: 100, ceiling: 999, percent: 5)
+  expect Book.new([buy("a", 5, 200), sell("b", 2, 105), sell("c", 3, 106)]).opening_price(terms)
+    == 105
+  expect Book.new([sell("a", 5, 1), buy("b", 2, 95), buy("c", 3, 94)]).opening_price(terms) == 95
+  expect Book.new([buy("a", 5, 200), sell("b", 5, 106)]).opening_price(terms) is none
+}
+
 test "the price matches the model's" (drawn: List<SmallOrder>, setup: Setup) {
   orders = book_of(drawn)
   expect Book.new(orders).opening_price(setup.terms()) == model.opening_price(orders, setup)

@@ -1,7 +1,7 @@
 // Orders and characters for the tests of the other modules.
 import unicode
 import ./orders { Order, Price, Shares, Side, Time }
-import ./terms { Terms }
+import ./terms { Percent, Terms }
 
 pub fn buy(id: Str, shares: Shares, limit: Price, time: Time = 0) -> Order {
   Order { id, side: :buy, shares, limit: :at(limit), time }
@@ -28,12 +28,16 @@ type SmallTime = Int where 0 <= it <= 3
 type SmallLimit = Int where 0 <= it <= top_price
 pub data SmallOrder { side: Side, shares: SmallShares, limit: SmallLimit, time: SmallTime }
 
+// A whole percent, since a finer one would seldom reach another of so few prices.
+pub type SmallCollar = Int where 1 <= it <= 100
+
 // The reference price, and what limits the choice of price.
-pub data Setup { reference: SmallPrice, ceiling: SmallPrice? = none }
+pub data Setup { reference: SmallPrice, collar: SmallCollar? = none, ceiling: SmallPrice? = none }
   where reference <= (ceiling else top_price)
 
 pub fn Setup.terms(self) -> Terms {
-  Terms { reference: @reference, ceiling: @ceiling else Int.max_value() }
+  percent = @collar.map(collar => Percent(Percent.units(collar * 100)))
+  Terms.new(@reference, @ceiling else Int.max_value(), percent)
 }
 
 pub fn book_of(drawn: [SmallOrder]) -> List<Order> {
