@@ -13,6 +13,7 @@ pub type Auction {
   pub readonly orders: List<Order>,
   pub readonly terms: Terms,
   pub readonly price: Price?,
+  pub readonly price_without_collar: Price?,
   pub readonly volume: Int,
   // The shares bid minus the shares offered, at the opening price.
   pub readonly surplus: Int,
@@ -25,6 +26,7 @@ pub type Auction {
   // Of the allowed prices, this one executes the most shares, and then has the smallest imbalance,
   // and then is nearest to the reference price.
   claim opens_at(@orders, @terms, @price)
+  claim opens_at(@orders, @terms.without_collar(), @price_without_collar)
   // However thin the book is, it never opens outside the collar, or above the largest limit.
   claim if @price is some(price) {
     price <= @terms.ceiling
@@ -67,6 +69,7 @@ pub fn Auction.run(take orders: List<Order>, terms: Terms) -> Auction {
     orders: book.orders,
     terms,
     price,
+    price_without_collar: book.opening_price(terms.without_collar()),
     volume: depth.volume(),
     surplus: depth.demand - depth.supply,
     buys: allocate(book.buys, price, depth.volume()),

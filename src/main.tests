@@ -2,7 +2,7 @@
 import io
 import system
 import server/scenarios { CommandResult, read_file, run_command, start_command, write_file }
-import ./samples { Setup, SmallOrder, SmallPrice, book_of, buy, sell }
+import ./samples { Setup, SmallCollar, SmallOrder, SmallPrice, book_of, buy, sell }
 import ./transcript { Lot, Market, TickSize, plain_lines }
 
 const example: [u8] = embed "../examples/orders.csv"
@@ -183,6 +183,90 @@ test "market orders can run through a thin book" with scenarios {
   })
 }
 
+test "a collar keeps a stray offer from setting the price" with scenarios {
+  with_tool(() => {
+    stdout = """
+      ACME opens at 10.20 (reference 10.00).
+      Volume: 700 shares. Imbalance: 500 to buy.
+      Collar: 9.50 to 10.50. Without it, the price would be 99.00.
+      Market orders left unfilled: 500 to buy.
+
+      Fills (4 of 6 orders)
+      id  side  shares   limit  time      filled
+      M2  buy      500  market  09:05:00     500
+      M1  buy      700  market  09:10:00     200  partial
+      S1  sell     400   10.00  09:01:00     400
+      S2  sell     300   10.20  09:02:00     300
+
+      Pivotal orders (1)
+      id  side  shares  limit  time      price without it
+      S2  sell     300  10.20  09:02:00             10.11
+
+      """
+    expect run_book(thin_book, "-r 10.00 --collar 5") == CommandResult { stdout }
+  })
+}
+
+test "a collar's ends are multiples of the tick" with scenarios {
+  with_tool(() => {
+    rows = [
+      "M1,sell,500,market,09:00:00",
+      "B1,buy,200,10.00,09:01:00",
+      "B2,buy,200,9.80,09:02:00",
+      "B3,buy,300,9.75,09:03:00",
+    ]
+    stdout = """
+      ACME opens at 9.80 (reference 10.05).
+      Volume: 400 shares. Imbalance: 100 to sell.
+      Collar: 9.80 to 10.30. Without it, the price would be 9.75.
+      Market orders left unfilled: 100 to sell.
+
+      Fills (3 of 4 orders)
+      id  side  shares   limit  time      filled
+      B1  buy      200   10.00  09:01:00     200
+      B2  buy      200    9.80  09:02:00     200
+      M1  sell     500  market  09:00:00     400  partial
+
+      Pivotal orders (2)
+      id  side  shares   limit  time      price without it
+      M1  sell     500  market  09:00:00          no price
+      B2  buy      200    9.80  09:02:00             10.00
+
+      """
+    expect run_book(rows, "-r 10.05 --tick 0.05 --collar 2.75") == CommandResult { stdout }
+  })
+}
+
+test "there's no price if nothing trades within the collar" with scenarios {
+  with_tool(() => {
+    rows = [
+      "M1,buy,300,market,09:00:00",
+      "S1,sell,300,10.51,09:01:00",
+    ]
+    stdout = """
+      ACME has no opening price, since no shares can trade.
+      Collar: 9.50 to 10.50. Without it, the price would be 10.51.
+      Market orders left unfilled: 300 to buy.
+
+      """
+    expect run_book(rows, "-r 10.00 --collar 5") == CommandResult { stdout }
+  })
+}
+
+test "a collar that changes nothing only gives its ends" with scenarios {
+  with_tool(() => {
+    stdout = acme_report.replace("500 to buy.\n", "500 to buy.\nCollar: 0.01 to 20.00.\n")
+    expect run_command("orders.csv ACME -r 10 --collar 100 --no-edit") == CommandResult { stdout }
+  })
+}
+
+test "a collar ends at the largest limit" with scenarios {
+  with_tool(() => {
+    expect run_book(["B,buy,1,10,09:00"], "-r 90000000000 --tick 0.05 --collar 50").stdout
+      .ends_with("can trade.\nCollar: 45000000000.00 to 92233720368.50.\n")
+  })
+}
+
 test "an empty limit is still a mistake" with scenarios {
   with_tool(() => {
     stderr = "pivotal: book.csv:3: the limit must be a price or market, not \"\"\n"
@@ -275,6 +359,7 @@ test "every scenario keeps to the collar" with scenarios {
     write_file("edits", "# id>NEW buy 5000 MKT 09:29 #\n10.04>10.03")
     outcome = run_command("EDITOR=vi orders.csv ACME -r 10 --collar 0.1", input: "r\n")
     expect outcome.exit_code == 0 and prices_in(outcome) == "10.01 10.01 10.01"
+    expect outcome.stdout.count("\nCollar: 9.99 to 10.01. Without it, the price would be ") == 3
   })
 }
 
@@ -480,9 +565,10 @@ test "a whole session prints what the model does" (
   tick: TickSize,
   lot: Lot,
   reference: SmallPrice,
+  collar: SmallCollar?,
   rounds: Rounds,
 ) with scenarios {
-  market = Market { tick, lot, setup: Setup { reference } }
+  market = Market { tick, lot, setup: Setup { reference, collar } }
   original = book_of(drawn) + [buy("b", 2, 7), sell("s", 2, 3)]
   var file = "symbol,id,side,shares,limit,time\n"
   for order in original {
@@ -493,10 +579,9 @@ test "a whole session prints what the model does" (
     write_file("orders.csv", file)
     expected = prepare_rounds(market, original, rounds)
     answers = rounds[..rounds.size - 1].map(round => if round.then_reset { "r\n" } else { "e\n" })
-    outcome = run_command(
-      "EDITOR=vi orders.csv X -r {market.price_text(reference)} --tick {market.price_text(1)}",
-      input: "{answers.join("")}q\n",
-    )
+    var options = "-r {market.price_text(reference)} --tick {market.price_text(1)}"
+    if collar is some(percent) { options.add(" --collar {percent}") }
+    outcome = run_command("EDITOR=vi orders.csv X {options}", input: "{answers.join("")}q\n")
 
     expect plain_lines(outcome.stdout) == expected
     expect outcome.exit_code == if rounds[rounds.size - 1].ending == :saved { 0 } else { 1 }

@@ -1,6 +1,7 @@
 // How prices and times are written. Nothing is rounded, since that could change who trades.
 import time
 import ./orders { Limit, Price, Time }
+import ./terms { Collar }
 
 pub type Amount = Decimal(8)
 
@@ -42,6 +43,10 @@ pub fn limit_text(limit: Limit, tick: Tick) -> Text {
     :market => "market"
     :at(price) => price_text(price, tick)
   }
+}
+
+pub fn collar_text(collar: Collar, tick: Tick) -> Text {
+  "{price_text(collar.low, tick)} to {price_text(collar.high, tick)}"
 }
 
 const nanos_per_second = 1_000_000_000

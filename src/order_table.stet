@@ -3,7 +3,7 @@ import unicode
 import ./appearance { has_line_break }
 import ./auctions { Auction }
 import ./entries { Collector, Entry }
-import ./notation { Tick, amount_text, limit_text, price_text, time_text }
+import ./notation { Tick, amount_text, collar_text, limit_text, price_text, time_text }
 import ./orders { Order, is_valid_book }
 import ./report { Stock, opening_text }
 
@@ -19,8 +19,9 @@ pub fn write_table(original: Auction, stock: Stock) -> Text {
   for pivot in original.pivots { rows[pivot.at + 1].push("# pivotal in the original book") }
 
   reference = price_text(stock.terms.reference, stock.tick)
+  collar = stock.terms.collar.map(ends => ", collar {collar_text(ends, stock.tick)}") else ""
   preamble = """
-    # {stock.symbol}: reference price {reference}, tick {amount_text(stock.tick)}
+    # {stock.symbol}: reference price {reference}, tick {amount_text(stock.tick)}{collar}
     # The original book opens at {opening_text(original.price, stock.tick)}.
     # Delete, add or change orders, then save and close the editor to recompute.
     # A limit may be market. Columns needn't line up. A word that starts with # begins a comment.

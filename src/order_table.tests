@@ -2,6 +2,7 @@ import ./entries { Mistake, Mistakes }
 import ./orders { Limit, Price, Shares, Side, Time }
 import ./report { Symbol }
 import ./samples { SmallOrder, around, book_of, buy, sell }
+import ./terms { Terms }
 
 fn table_of(orders: [Order]) -> Text {
   stock = Stock { symbol: "ACME", tick: 0.01, terms: around(1000) }
@@ -22,6 +23,12 @@ test "the table has a line for each order, and marks the pivotal ones" {
     S2    sell       5  11.00  00:00:00
 
     """
+}
+
+test "the first comment gives the collar's ends" {
+  stock = Stock { symbol: "ACME", tick: 0.05, terms: Terms.new(201, 999, percent: 2.75) }
+  expect write_table(Auction.run([], stock.terms), stock)
+    .starts_with("# ACME: reference price 10.05, tick 0.05, collar 9.80 to 10.30\n")
 }
 
 test "a market order is written as market, aligned as a price is" {

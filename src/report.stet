@@ -3,7 +3,7 @@ import unicode
 import ./appearance { has_line_break }
 import ./auctions { Auction }
 import ./fills { market_shortfall }
-import ./notation { Tick, limit_text, price_text, time_text }
+import ./notation { Tick, collar_text, limit_text, price_text, time_text }
 import ./orders { Order, Price }
 import ./terms { Terms }
 
@@ -17,7 +17,7 @@ const order_headings: List<Text> = ["id", "side", "shares", "limit", "time"]
 const alignments: List<unicode.Align> = [:left, :left, :right, :right, :left, :right]
 
 pub fn report(auction: Auction, stock: Stock) -> Text {
-  remarks = shortfall_line(auction)
+  remarks = collar_line(auction, stock.tick) + shortfall_line(auction)
   price = auction.price
     else return "{stock.symbol} has no opening price, since no shares can trade.\n{remarks}"
 
@@ -35,6 +35,13 @@ pub fn imbalance_text(auction: Auction) -> Text {
   if auction.surplus == 0 { return "none" }
   side = if auction.surplus > 0 { "buy" } else { "sell" }
   "{auction.surplus.abs().with_commas()} to {side}"
+}
+
+fn collar_line(auction: Auction, tick: Tick) -> Text {
+  collar = auction.terms.collar else return ""
+  ends = "Collar: {collar_text(collar, tick)}."
+  if auction.price_without_collar == auction.price { return "{ends}\n" }
+  "{ends} Without it, the price would be {opening_text(auction.price_without_collar, tick)}.\n"
 }
 
 // Only one side's market orders can be left short, since they'd trade with the other's.

@@ -41,6 +41,12 @@ pub spec fn Terms.has_collar_of(self, percent: Percent?) -> Bool {
   }
 }
 
+pub fn Terms.without_collar(self) -> Terms {
+  claim result.reference == @reference and result.ceiling == @ceiling and result.collar is none
+
+  Terms { ..self, collar: none }
+}
+
 pub fn Terms.lowest(self) -> Price { @collar?.low else 1 }
 pub fn Terms.highest(self) -> Price { @collar?.high else @ceiling }
 

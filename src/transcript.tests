@@ -78,6 +78,17 @@ fn Market.imbalance(self, book: [Order]) -> Text {
 // The lines that follow the volume.
 fn Market.remarks(self, book: [Order]) -> List<Text> {
   var lines = List<Text>()
+  if @setup.collar is not none {
+    allowed = model.allowed_prices(@setup)
+    var line = "Collar: {@price_text(allowed.min())} to {@price_text(allowed.max())}."
+    free = model.opening_price(book, Setup { ..@setup, collar: none })
+    if free != model.opening_price(book, @setup) {
+      line.add(" Without it, the price would be {@price_text(free)}.")
+    }
+
+    lines.push(line)
+  }
+
   for side in Side.all {
     short = @outcomes(book)
       .filter(outcome => outcome.order.side == side and outcome.order.limit == :market)
