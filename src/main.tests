@@ -75,6 +75,13 @@ test "the report has the price, the fills and the pivotal orders" with scenarios
   })
 }
 
+test "the help explains market orders and the collar" with scenarios {
+  with_tool(() => {
+    help = run_command("--help").stdout
+    expect help.contains("market or MKT") and help.contains("--collar PERCENT")
+  })
+}
+
 test "a stock can have a finer tick" with scenarios {
   with_tool(() => {
     expect run_command("orders.csv BOLT -r 0.42 --tick 0.0001 --no-edit").stdout

@@ -22,3 +22,15 @@ VISUAL=./editor timeout 60 "$PROGRAM" orders.csv X -r 7 --tick 1 < /dev/null > o
 tail -n 3 out
 tail -n 2 out | head -n 1 | tr -s ' ' | grep -qx 'Original book 50000 50,000 1 to buy 50,001'
 tail -n 1 out | tr -s ' ' | grep -q '^Scenario 1 50001 50,000 none '
+
+# With 100,000 one-share market buys as well, the book would open at 100,001. The collar stops it at
+# 55,000, where each of the sells at 55,000 and below goes to a market order.
+awk 'BEGIN { for (n = 1; n <= 100000; n++) printf "X,m%d,buy,1,MKT,09:30\n", n }' >> orders.csv
+timeout 60 "$PROGRAM" orders.csv X -r 50000 --tick 1 --collar 10 --no-edit > out
+cat > expected <<'END'
+X opens at 55000 (reference 50000).
+Volume: 55,000 shares. Imbalance: 90,001 to buy.
+Collar: 45000 to 55000. Without it, the price would be 100001.
+Market orders left unfilled: 45,000 to buy.
+END
+head -n 4 out | diff expected -
