@@ -4,7 +4,7 @@ import ./fills {
   Fill, allocate, fills_in_turn, keeps_limits, keeps_priority, market_goes_first,
   only_last_is_partial,
 }
-import ./orders { Order, Price, is_valid_book, keeps_row_order, offered }
+import ./orders { Order, Price, Side, is_valid_book, keeps_row_order, offered }
 import ./pivots { Pivot, find_pivots, lists_pivots }
 import ./pricing { Book, Depth, opening_is_unique, opens_at }
 import ./terms { Terms }
@@ -91,5 +91,57 @@ pub proof fn pivotal_means_a_different_price(whole: Auction, rerun: Auction, at:
     if pivot.at == at { pivot.price_without == rerun.price }
   } by {
     opening_is_unique(rerun.orders, rerun.terms, rerun.price, pivot.price_without)
+  }
+}
+
+// Market orders are never left short on both sides, so the report only needs to name one.
+pub proof fn only_one_side_is_short(auction: Auction) {
+  claim not (leaves_market_short(auction.buys) and leaves_market_short(auction.sells))
+
+  // If they were, both sides would offer more than the volume, even at the reference price.
+  price = auction.price else auction.terms.reference
+  if leaves_market_short(auction.buys) and leaves_market_short(auction.sells) {
+    short_side_offers_more(auction.buys, auction.orders, :buy, price)
+    short_side_offers_more(auction.sells, auction.orders, :sell, price)
+  }
+}
+
+proof fn short_side_offers_more(fills: [Fill], orders: [Order], side: Side, price: Price) {
+  require is_permutation(fills.map(fill => fill.order), orders.filter(order => order.side == side))
+  require every fill in fills { fill.shares <= fill.order.shares }
+  require market_goes_first(fills), leaves_market_short(fills)
+
+  claim fills.sum(fill => fill.shares) < offered(orders, side, price)
+
+  prove every fill in fills { fill.order.side == side }
+  prove offered(orders, side, price)
+    == offered(orders.filter(order => order.side == side), side, price)
+  prove offered(orders, side, price) == offered(fills.map(fill => fill.order), side, price)
+  prove every fill in fills { fill.order.limit is :market or fill.shares == 0 }
+  prove fills.sum(fill => fill.shares)
+    < fills.sum(fill => if fill.order.side == side and fill.order.accepts(price) {
+      fill.order.shares
+    } else {
+      0
+    })
+}
+
+spec fn leaves_market_short(fills: [Fill]) -> Bool {
+  any fill in fills {
+    fill.order.limit is :market and fill.shares < fill.order.shares
+  }
+}
+
+// A book of only market orders opens at the reference, if it opens at all.
+pub proof fn market_orders_set_no_price(auction: Auction) {
+  require every order in auction.orders { order.limit is :market }
+
+  claim auction.price is none or auction.price == auction.terms.reference
+
+  if auction.price is some(price) {
+    prove offered(auction.orders, :buy, price)
+      == offered(auction.orders, :buy, auction.terms.reference)
+    prove offered(auction.orders, :sell, price)
+      == offered(auction.orders, :sell, auction.terms.reference)
   }
 }
