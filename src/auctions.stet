@@ -114,16 +114,7 @@ proof fn short_side_offers_more(fills: [Fill], orders: [Order], side: Side, pric
   claim fills.sum(fill => fill.shares) < offered(orders, side, price)
 
   prove every fill in fills { fill.order.side == side }
-  prove offered(orders, side, price)
-    == offered(orders.filter(order => order.side == side), side, price)
   prove offered(orders, side, price) == offered(fills.map(fill => fill.order), side, price)
-  prove every fill in fills { fill.order.limit is :market or fill.shares == 0 }
-  prove fills.sum(fill => fill.shares)
-    < fills.sum(fill => if fill.order.side == side and fill.order.accepts(price) {
-      fill.order.shares
-    } else {
-      0
-    })
 }
 
 spec fn leaves_market_short(fills: [Fill]) -> Bool {
@@ -141,7 +132,5 @@ pub proof fn market_orders_set_no_price(auction: Auction) {
   if auction.price is some(price) {
     prove offered(auction.orders, :buy, price)
       == offered(auction.orders, :buy, auction.terms.reference)
-    prove offered(auction.orders, :sell, price)
-      == offered(auction.orders, :sell, auction.terms.reference)
   }
 }
