@@ -7,8 +7,9 @@ Opens one symbol's opening-auction book in your editor. After each edit it recom
     stet build -o pivotal
     ./pivotal examples/orders.csv ACME --reference 10.00
     ./pivotal examples/orders.csv BOLT --reference 0.42 --tick 0.0001 --no-edit
+    ./pivotal examples/orders.csv ACME --reference 10.00 --collar 2.75
 
-The file is a CSV of limit orders with the columns `symbol`, `id`, `side`, `shares`, `limit` and `time`, as in [the example](examples/orders.csv). It's only read. Limits and the reference price must be multiples of `--tick`, which is 0.01 unless you set it. `--no-edit` prints the report without opening an editor. To keep a session's reports, add `| tee reports.txt`.
+The file is a CSV of orders with the columns `symbol`, `id`, `side`, `shares`, `limit` and `time`, as in [the example](examples/orders.csv). It's only read. Limits and the reference price must be multiples of `--tick`, which is 0.01 unless you set it. `--no-edit` prints the report without opening an editor. To keep a session's reports, add `| tee reports.txt`.
 
 The editor is the one in `VISUAL` or `EDITOR`. One with a window of its own has to wait, as `code --wait` does. It shows a line for each order:
 
@@ -28,30 +29,47 @@ A book of 100,000 orders is recomputed in under a second, and one of a million i
 
 The exit code is 0 on success, 1 if you quit after an edit that gave no results, 2 for a wrong option, a bad file or no editor, and 3 if the output couldn't be written or your answer couldn't be read.
 
+## Market orders and the collar
+A limit of `market` or `MKT`, in any case, makes a market order, in the file or in the table. It accepts every price, and is filled before every limit order on its side. Among market orders the earlier time goes first, and then the higher row. One can be partly filled, and can be pivotal.
+
+Market orders can run through a thin book, so that one stray offer sets the price. `--collar PERCENT` allows only the prices that are within that percent of the reference, ends included. It takes a number above 0 and at most 100, with up to two decimal places. With a tick of 0.05, 2.75 percent around 10.05 allows 9.80 to 10.30. If nothing trades at any allowed price, there's no price. Orders with limits outside the collar stay in the book, and trade if they accept the price. Every scenario, and every "price without it", uses the same collar.
+
+The report then has up to two more lines:
+
+    Collar: 9.50 to 10.50. Without it, the price would be 99.00.
+    Market orders left unfilled: 500 to buy.
+
+Neither a price nor a collar's end goes above the largest limit that's accepted, which is 92233720368.54 with the usual tick.
+
 ## What's proved
 **The auction** keeps these rules for every book (see [src/auctions.stet](src/auctions.stet)):
-- The price beats every other multiple of the tick: on shares executed, then on imbalance, then on nearness to the reference. There's no price exactly when nothing can trade.
+- The price is never outside the collar, or above the largest limit that's accepted.
+- It beats every other allowed multiple of the tick: on shares executed, then on imbalance, then on nearness to the reference. Market orders count at every price. There's no price exactly when nothing can trade at an allowed one.
+- The price without the collar follows the same rule, among all prices up to the largest limit.
 - No buy is filled above its limit, no sell below its limit, and no order beyond its size.
 - Shares bought equal shares sold, and both equal the executed volume.
-- An order only gets shares if all those on its side with a better limit, or the same limit and an earlier time, are filled in full. If both are the same, the higher row goes first.
+- An order only gets shares if all those on its side with a better limit, or the same limit and an earlier time, are filled in full. If both are the same, the higher row goes first. Market orders count as having the same, best limit.
+- No limit order gets a share while a market order on its side is left short, and market orders are never left short on both sides.
+- A book of only market orders never opens anywhere but at the reference.
 - At most one order on a side is partly filled. Of those that get shares, it has the worst limit and the latest time at that limit.
-- An order is listed as pivotal exactly when running the auction without it gives a different price, and that price is the one listed.
+- An order is listed as pivotal exactly when running the auction without it, under the same collar, gives a different price, and that price is the one listed.
 - It always ends, and no book that's been read can make it overflow or crash, short of running out of memory.
 
-These stop at the computed outcome. Printing it is only tested.
+These stop at the computed outcome. Printing it, and adding up the unfilled market shares, are only tested.
 
 **The book is the one that you gave it** (see [src/order_file.stet](src/order_file.stet) and [src/order_table.stet](src/order_table.stet)):
 - If the file is accepted, the book has an order for each row whose symbol is exactly the one you asked for, in the file's order, and no others.
 - If a table is accepted, the book has an order for each line that isn't blank or a comment, in the table's order, and no others.
-- Each order has its row's id, side, shares and limit, with nothing rounded, and no two have the same id.
+- Each order has its row's id, side, shares and limit, with nothing rounded. It's a market order only if its limit says `market` or `MKT`. No two have the same id.
 
 Its time is proved to come from its own row, but working out that time from the text is only tested. So is that a correct file or table is accepted, and what's said about a wrong one.
 
 The proofs take the file's first row as its only header, compare symbols character for character, and end lines at LF. Refusing what would mislead you there is only tested: a second header that moves the columns, a symbol that only looks like yours, and any other kind of line break.
 
 **The session** (see [src/main.stet](src/main.stet) and [src/session.stet](src/session.stet)):
-- It starts from the file, the symbol, the tick and the reference price on the command line.
-- Each scenario is the auction of the table that the editor has just saved, with that same tick and reference price. A failed editor never gives one.
+- It starts from the file, the symbol, the tick, the reference price and the collar on the command line.
+- The collar allows exactly the positive multiples of the tick, up to the largest limit, that are within its percent of the reference (see [src/terms.stet](src/terms.stet)). Without `--collar` there's none.
+- Each scenario is the auction of the table that the editor has just saved, with that same tick, reference price and collar. A failed editor never gives one.
 - Editing again after a save reopens the text that you saved, even if it had mistakes. Any bytes in it that weren't UTF-8 come back as U+FFFD.
 
 That every good save does give a scenario is only tested, as are the prompt, resets, and keeping the editor on the terminal.
@@ -63,6 +81,6 @@ The compiler also checks that the program itself writes no file but the editor's
 ## What's only tested or checked at run time
 Besides the limits above, writing the table, the text of prices and times, which ids are allowed, the error messages and the exit codes are only tested.
 
-The price, fills and pivotal orders are also tested against a slow, independent model. So is all that a session prints on standard output, apart from its spacing, for generated books, ticks, reference prices, edits, mistakes, failed editors and resets. The scripts in test/ run the built program with a stand-in editor, and on a book of 200,000 orders.
+The price, fills and pivotal orders are also tested against a slow, independent model. So is all that a session prints on standard output, apart from its spacing, for generated books with market and limit orders, ticks, reference prices, collars, edits, mistakes, failed editors and resets. The scripts in test/ run the built program with a stand-in editor, and on books of 200,000 and 300,000 orders.
 
 Outside the auction, overflow and indexes are guarded at run time. A book whose shares don't add up to a 64-bit integer is refused when it's read.
