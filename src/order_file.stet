@@ -2,8 +2,8 @@
 import csv
 import ./appearance { as_seen }
 import ./entries { Collector, Entry }
-import ./notation { Tick }
-import ./orders { Order, is_valid_book }
+import ./notation { Tick, parse_time }
+import ./orders { Order, Side, is_valid_book }
 
 const columns: List<Text> = ["symbol", "id", "side", "shares", "limit", "time"]
 
@@ -141,6 +141,12 @@ fn Row.cell(self, column: Str) -> Str {
 fn Row.moves_columns(self) -> Bool {
   columns.all(column => @cells.any(text => is_heading(text, column)))
     and not columns.all(column => is_heading(@cell(column), column))
+    and not @has_side_and_time()
+}
+
+// Such a row is an order, even if its extra cells happen to spell the six headings.
+fn Row.has_side_and_time(self) -> Bool {
+  Side.from_name(@cell("side").lower_ascii()) is not none and parse_time(@cell("time")) is not none
 }
 
 fn is_heading(text: Str, column: Str) -> Bool {

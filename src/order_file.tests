@@ -135,6 +135,18 @@ test "extra columns are ignored even if they have the same name" {
   expect read_book(text, "ACME", tick: 0.01) == [buy("a", 1, 1000)]
 }
 
+test "an order isn't taken for a header because of its extra cells" {
+  extras = "shares,time,limit,id,side,symbol"
+  rows = "{extras},ACME,a,buy,1,10,00:00\n{extras},BOLT,b,SELL,1,10,00:00\n"
+  expect read_book("a,b,c,d,e,f,{header}{rows}", "ACME", tick: 0.01) == [buy("a", 1, 1000)]
+}
+
+test "a second header is still one if an extra heading looks like a side, or like a time" {
+  second = each("id,symbol,buy,shares,limit,time,side", "id,symbol,side,shares,limit,09:30,time")
+  expect mistakes_in("symbol,id,side,shares,limit,time,note\n{second}\n")
+    == ["2: this header has the columns in another order"]
+}
+
 // The headings are drawn from a few, so that they often repeat.
 table Heading | cell: Str {
   blank       | ""
