@@ -1,7 +1,7 @@
 # Notes
 
 ## Open questions about the spec
-None.
+- May `--save` name the file of orders itself? The ticket says that a file at PATH is replaced, but rule 7 says that the file of orders is never changed, and saving over it would lose its other symbols and columns. Rule 7 wins, so that's refused. It means that a saved book that's opened again has to be saved under another name.
 
 ## Rules that must always hold
 1. The opening price is never outside the collar. Of the allowed prices, it's the one that executes the most shares. Ties go to the smallest imbalance, and then to the price nearest the reference.
@@ -10,7 +10,9 @@ None.
 4. Nobody jumps the queue: an order gets shares only when every order with a better price, or the same price and an earlier time, is filled in full. A market order counts as better than any limit, so no limit order gets a share while a market order on its side is left short. At most one order on a side is partly filled, and it's the last one to get shares.
 5. An order, market or limit, is reported as pivotal exactly when recomputing without it, under the same collar, gives a different price.
 6. The results are for exactly the table that I saved. A line with a mistake is never skipped or guessed at, and doesn't cost me my edits.
-7. My file of orders is never changed.
+7. My file of orders is never changed, even if `--save` names it.
+8. Opening a saved book that has orders, with the same symbol, tick, reference and collar, gives the same orders in the same order, and so the same price, fills and pivotal orders.
+9. A book that couldn't be saved never goes unmentioned.
 
 ## Other rules
 - Time priority decides which order is partly filled. It's the latest *of those that get any shares* at the marginal price, and later ones get none. A side's marginal price is the worst limit that gets shares, which needn't be the opening price.
@@ -42,6 +44,10 @@ None.
 - A table that comes back untouched is a scenario with no changes, and gets no warning. What an editor saves after it has returned is never read.
 - If the editor exits with an error, that edit isn't used. If it had saved a change, the file is kept and its path is printed.
 - A scenario is compared with the last one that gave results, or with the original at first and after a reset.
-- At the prompt, Enter edits again and the end of the input quits. Scenarios aren't kept after quitting.
+- At the prompt, Enter edits again and the end of the input quits. Nothing is kept after quitting, except the book that `--save` wrote.
 - The editor draws on the terminal, if there is one, even when the reports go to a file or a pipe.
 - Reports go to standard output, and the prompt and errors to standard error. A closed output pipe ends the program quietly with 141.
+- `--save PATH` writes the book of each report before that report is printed, even one with no price. It replaces the file at PATH whole or not at all, and creates no folder. A wrong option, a bad file, a table with mistakes, a failed editor and a reset write nothing.
+- A saved book has the header `symbol,id,side,shares,limit,time`, and then a row for each order in the table's order. Sides, limits and times are as in the report, shares have no commas, cells are quoted as CSV requires, and lines end with LF.
+- A failed save is reported on standard error, with PATH and the reason. For the original book, the program then exits with 2. For a scenario it carries on, and quitting exits with 3 unless a later scenario has been saved.
+- A save fails if PATH leads to the file of orders, by any spelling or link. That's checked before each save.
