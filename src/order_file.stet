@@ -1,8 +1,8 @@
-// Picks one symbol's book out of a CSV file of queued orders.
+// Picks one symbol's book out of a CSV file of queued orders, and writes a book as such a file.
 import csv
 import ./appearance { as_seen }
 import ./entries { Collector, Entry }
-import ./notation { Tick, parse_time }
+import ./notation { Tick, limit_text, parse_time, time_text }
 import ./orders { Order, Side, is_valid_book }
 
 const columns: List<Text> = ["symbol", "id", "side", "shares", "limit", "time"]
@@ -159,4 +159,17 @@ fn symbol_mistake(found: Str, wanted: Str) -> Text? {
   if seen.is_empty() { return "the symbol is missing" }
   if found == wanted or seen != as_seen(wanted) { return none }
   "the symbol differs from \"{wanted}\" only by spaces or invisible characters"
+}
+
+// Keeps the book's order, since that decides between orders with the same limit and time.
+pub fn write_book(orders: [Order], symbol: Str, tick: Tick) -> Text {
+  var writer = csv.Writer.for_programs(',', line_ending: :lf)
+  writer.write_row(columns)
+  for order in orders { writer.write_row(saved_row(order, symbol, tick)) }
+  writer.take_text()
+}
+
+fn saved_row(order: Order, symbol: Str, tick: Tick) -> List<Text> {
+  limit = limit_text(order.limit, tick)
+  [symbol, order.id, order.side.name, "{order.shares}", limit, time_text(order.time)]
 }
