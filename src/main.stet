@@ -1,4 +1,4 @@
-// pivotal FILE SYMBOL --reference PRICE [--tick PRICE] [--collar PERCENT] [--no-edit]
+// pivotal FILE SYMBOL --reference PRICE [--tick PRICE] [--collar PERCENT] [--save PATH] [--no-edit]
 must be proved
 
 import cli
@@ -11,14 +11,15 @@ import ./notation { Amount, Tick, amount_text, largest_limit, to_ticks }
 import ./order_file { file_lists, read_book }
 import ./orders { Order }
 import ./report { Stock, Symbol, report }
+import ./saving { Destination, save_book }
 import ./session { NoEditor, explore }
 import ./terms { Percent, Terms }
 
-// The program changes no file but the editor's temporary one.
-claim never uses files except [files.read, user.any_editor]
+// The program changes no file but the editor's temporary one and the saved book.
+claim never uses files except [files.read, user.any_editor, io.save_with]
 
 // The session is about the stock that the command line names, and starts from its book in the file.
-claim before run(original, stock, _) {
+claim before run(original, stock, _, _) {
   any cli.read<Options>(_, _, _, _, _) returned options {
     stock.symbol == options.symbol
       and stock.tick == options.tick
@@ -41,6 +42,7 @@ data Options {
   reference: Amount,  // the price that breaks the last tie, such as the previous close
   tick: Tick = 0.01,  // the step from one price to the next
   collar: Percent?,   // how far the price may be from the reference, from 0.01 to 100
+  save: cli.File?,    // keep the latest report's book in this file, replacing what's there
   no_edit: Bool,      // report on the book as it is, without opening an editor
 }
 
@@ -49,7 +51,8 @@ Options is cli.Cli {
   symbol as "SYMBOL",
   reference as "-r --reference PRICE",
   tick as "--tick PRICE",
-  collar as "--collar PERCENT"
+  collar as "--collar PERCENT",
+  save as "--save PATH"
 }
 
 // The reasons why there's no book to study.
@@ -71,10 +74,11 @@ fn load_book(file: Path, stock: Stock) -> List<Order> {
 }
 
 // Returns the exit code.
-fn run(take original: Auction, stock: Stock, no_edit: Bool) -> u8 {
+fn run(take original: Auction, stock: Stock, destination: Destination?, no_edit: Bool) -> u8 {
   claim before explore(start, explored) { start == old original and explored == stock }
   claim if no_edit { explore never called }
 
+  if not save_book(destination, original.orders, stock) { return 2 }
   if no_edit {
     io.write_stdout(report(original, stock))
     return 0
@@ -99,7 +103,9 @@ fn main() -> u8 {
     return 2
   }
 
-  run(Auction.run(orders, terms), stock, options.no_edit) catch e {
+  destination =
+    options.save.map(file => Destination { path: file.path(), orders_file: options.file.path() })
+  run(Auction.run(orders, terms), stock, destination, options.no_edit) catch e {
     match e {
       NoEditor(_) => io.report(2, "pivotal: set VISUAL or EDITOR to your editor, or pass --no-edit")
       io.Error { reason: :closed, .. } => 141  // The reader has seen enough, as with `| head`.

@@ -1,7 +1,10 @@
 // These tests run the real main on a simulated machine.
+import file_details
 import io
 import system
-import server/scenarios { CommandResult, read_file, run_command, start_command, write_file }
+import server/scenarios {
+  CommandResult, check_all_or_nothing, main_host, read_file, run_command, start_command, write_file,
+}
 import ./samples { Setup, SmallCollar, SmallOrder, SmallPrice, book_of, buy, sell }
 import ./transcript { Lot, Market, TickSize, plain_lines }
 
@@ -485,6 +488,140 @@ test "a reader that goes away ends the tool quietly" with scenarios {
     process = start_command("orders.csv ACME -r 10 --no-edit")
     process.close_output()
     expect process.wait_for_exit(1m) == 141 and process.stderr() == ""
+  })
+}
+
+const day_file: Str = """
+  time,id,symbol,side,shares,limit,desk
+  09:01:12.25,B1,ACME,BUY,1500,MKT,north
+  09:02,S1,ACME,sell,1000,10,south
+  09:03,B1,BOLT,buy,200,0.4215,north
+  09:02,S2,ACME,Sell,1000,10.0,south
+  09:04,B2,ACME,buy,200,10.05,north
+
+  """
+
+const day_book: Str = """
+  symbol,id,side,shares,limit,time
+  ACME,B1,buy,1500,market,09:01:12.250
+  ACME,S1,sell,1000,10.00,09:02:00
+  ACME,S2,sell,1000,10.00,09:02:00
+  ACME,B2,buy,200,10.05,09:04:00
+
+  """
+
+const day_report: Str = """
+  ACME opens at 10.00 (reference 10.00).
+  Volume: 1,700 shares. Imbalance: 300 to sell.
+
+  Fills (4 of 4 orders)
+  id  side  shares   limit  time          filled
+  B1  buy    1,500  market  09:01:12.250   1,500
+  B2  buy      200   10.05  09:04:00         200
+  S1  sell   1,000   10.00  09:02:00       1,000
+  S2  sell   1,000   10.00  09:02:00         700  partial
+
+  Pivotal orders (2)
+  id  side  shares  limit  time      price without it
+  S1  sell   1,000  10.00  09:02:00             10.06
+  S2  sell   1,000  10.00  09:02:00             10.06
+
+  """
+
+test "a saved book has just the symbol's orders, and opens with the same report" with scenarios {
+  with_tool(() => {
+    write_file("day.csv", day_file)
+    expected = CommandResult { stdout: day_report }
+    expect run_command("day.csv ACME -r 10.00 --no-edit --save acme.csv") == expected
+    expect read_file("acme.csv") == day_book
+    expect run_command("acme.csv ACME -r 10.00 --no-edit") == expected
+    expect refusal("acme.csv BOLT -r 0.42 --tick 0.0001 --no-edit").contains("BOLT")
+  })
+}
+
+test "a save replaces the file that's there, and keeps quotes and nanoseconds" with scenarios {
+  with_tool(() => {
+    write_file(
+      "day.csv",
+      """
+        symbol,id,side,shares,limit,time
+        BOLT,"A,1",buy,2000,market,09:00:00.000000002
+        BOLT,"B""2",buy,2000,market,09:00:00.000000001
+        BOLT,S1,sell,2500,0.4215,09:05
+        BOLT,S2,sell,1500,0.9,09:06
+
+        """,
+    )
+    write_file(
+      "out/bolt.csv",
+      "symbol,id,side,shares,limit,time\nBOLT,OLD,sell,9000,0.4000,08:00:00\n",
+    )
+    stdout = """
+      BOLT opens at 0.4215 (reference 0.4200).
+      Volume: 2,500 shares. Imbalance: 1,500 to buy.
+      Collar: 0.3990 to 0.4410. Without it, the price would be 0.9000.
+      Market orders left unfilled: 1,500 to buy.
+
+      Fills (3 of 4 orders)
+      id   side  shares   limit  time                filled
+      B"2  buy    2,000  market  09:00:00.000000001   2,000
+      A,1  buy    2,000  market  09:00:00.000000002     500  partial
+      S1   sell   2,500  0.4215  09:05:00             2,500
+
+      Pivotal orders (1)
+      id  side  shares   limit  time      price without it
+      S1  sell   2,500  0.4215  09:05:00          no price
+
+      """
+    options = "BOLT -r 0.42 --tick 0.0001 --collar 5 --no-edit"
+    expect run_command("day.csv {options} --save out/bolt.csv") == CommandResult { stdout }
+    expect run_command("out/bolt.csv {options}") == CommandResult { stdout }
+  })
+}
+
+test "a bad file of orders or a wrong option saves nothing" with scenarios {
+  with_tool(() => {
+    rows = "ACME,B1,buy,100,10.00,09:00\nACME,S1,sell,none,10.00,09:01\n"
+    write_file("bad.csv", "symbol,id,side,shares,limit,time\n{rows}")
+    write_file("acme.csv", day_book)
+    expect refusal("bad.csv ACME -r 10.00 --no-edit --save acme.csv").contains("shares")
+    for wrong in ["ZINC -r 10", "ACME -r 10.005", "ACME -r 10 --collar 0"] {
+      _ = refusal("orders.csv {wrong} --no-edit --save acme.csv")
+    }
+
+    expect read_file("acme.csv") == day_book
+    expect run_command("acme.csv ACME -r 10.00 --no-edit") == CommandResult { stdout: day_report }
+  })
+}
+
+test "an original book that can't be saved stops before any report or editor" with scenarios {
+  with_tool(() => {
+    write_file("day.csv", day_file)
+    write_file("edits", "S1 >#S1 ")
+    io.make_folders("folder")
+    (path, reason) =
+      each(("nowhere/acme.csv", "no such file or folder"), ("folder", "it's a folder"))
+    expect refusal("EDITOR=vi day.csv ACME -r 10.00 {each("--no-edit", "")} --save {path}")
+      == "pivotal: can't save the book to {path}: {reason}\n"
+    expect not io.exists("nowhere") and read_file("edits") == "S1 >#S1 "
+  })
+}
+
+test "a save never replaces the file of orders, by any name" with scenarios {
+  with_tool(() => {
+    file_details.make_symlink("orders.csv", "link.csv")
+    file = each("orders.csv", "link.csv")
+    path = each("orders.csv", "./orders.csv", "../here/orders.csv", "link.csv")
+    expect refusal("{file} ACME -r 10 --no-edit --save {path}")
+      == "pivotal: can't save the book to {path}: it's the file of orders, which is never changed\n"
+    expect read_file("orders.csv") == example.utf8_lossy()
+  })
+}
+
+test "a kill, a power cut or a failing disk never leaves half a book" with scenarios {
+  with_tool(() => {
+    if each(true, false) { write_file("acme.csv", day_book) }
+    check_all_or_nothing("orders.csv ACME -r 10 --no-edit --save acme.csv")
   })
 }
 
