@@ -75,7 +75,7 @@ fn load_book(file: Path, stock: Stock) -> List<Order> {
 
 // Returns the exit code.
 fn run(take original: Auction, stock: Stock, destination: Destination?, no_edit: Bool) -> u8 {
-  claim before explore(start, explored) { start == old original and explored == stock }
+  claim before explore(start, explored, _) { start == old original and explored == stock }
   claim if no_edit { explore never called }
 
   if not save_book(destination, original.orders, stock) { return 2 }
@@ -84,7 +84,7 @@ fn run(take original: Auction, stock: Stock, destination: Destination?, no_edit:
     return 0
   }
 
-  if explore(original, stock) { 0 } else { 1 }
+  explore(original, stock, destination).exit_code
 }
 
 fn main() -> u8 {

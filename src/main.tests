@@ -704,6 +704,17 @@ fn expect_tables_shown(market: Market, original: [Order], rounds: [Round]) {
   }
 }
 
+fn options_for(market: Market) -> Text {
+  var options = "-r {market.price_text(market.setup.reference)} --tick {market.price_text(1)}"
+  if market.setup.collar is some(percent) { options.add(" --collar {percent}") }
+  options
+}
+
+fn answers_for(rounds: [Round]) -> Text {
+  answers = rounds[..rounds.size - 1].map(round => if round.then_reset { "r\n" } else { "e\n" })
+  "{answers.join("")}q\n"
+}
+
 test "a whole session prints what the model does" (
   drawn: Drawn,
   tick: TickSize,
@@ -722,14 +733,161 @@ test "a whole session prints what the model does" (
   scenarios.run(main, autostart: false, other_programs: replacing_editor, () => {
     write_file("orders.csv", file)
     expected = prepare_rounds(market, original, rounds)
-    answers = rounds[..rounds.size - 1].map(round => if round.then_reset { "r\n" } else { "e\n" })
-    var options = "-r {market.price_text(reference)} --tick {market.price_text(1)}"
-    if collar is some(percent) { options.add(" --collar {percent}") }
-    outcome = run_command("EDITOR=vi orders.csv X {options}", input: "{answers.join("")}q\n")
+    outcome =
+      run_command("EDITOR=vi orders.csv X {options_for(market)}", input: answers_for(rounds))
 
     expect plain_lines(outcome.stdout) == expected
     expect outcome.exit_code == if rounds[rounds.size - 1].ending == :saved { 0 } else { 1 }
     expect read_file("orders.csv") == file
     expect_tables_shown(market, original, rounds)
+  })
+}
+
+// Plays a round as replacing_editor does. It also keeps the saved book that it finds in round N as
+// "found-N", and moves the book's folder away for that round if there's a file "away-N".
+fn meddling_editor(_name: Str) -> u8 {
+  meddle() catch e { panic("the fake editor failed: {e}") }
+}
+
+fn meddle() -> u8 {
+  var round = 0
+  while io.exists("found-{round}") { round += 1 }
+  bring_folder_back()
+  io.copy_file("out/book.csv", "found-{round}")
+  if io.exists("away-{round}") { io.rename("out", "away") }
+  play_next_round()
+}
+
+fn bring_folder_back() {
+  if io.exists("away") { io.rename("away", "out") }
+}
+
+fn with_meddling_editor(scene: fn()) {
+  scenarios.run(main, autostart: false, other_programs: meddling_editor, () => {
+    io.make_folders("out")
+    scene()
+  })
+}
+
+const saving_day: Str = "EDITOR=vi day.csv ACME -r 10 --save out/book.csv"
+const cannot_save: Str = "pivotal: can't save the book to out/book.csv: no such file or folder\n"
+
+test "a scenario with no price is saved, and an emptied table gives the header alone"
+    with scenarios {
+  with_meddling_editor(() => {
+    write_file("day.csv", day_file)
+    write_file("save-0", "Z,9 BUY +1500 1e1 09:00 # a comment\nA buy 1 mkt 08:00")
+    write_file("save-1", "")
+    expect run_command(saving_day, input: "e\n").exit_code == 0
+
+    header = "symbol,id,side,shares,limit,time\n"
+    expect read_file("found-0") == day_book
+    expect read_file("found-1")
+      == "{header}ACME,\"Z,9\",buy,1500,10.00,09:00:00\nACME,A,buy,1,market,08:00:00\n"
+    expect read_file("out/book.csv") == header
+  })
+}
+
+test "a scenario that can't be saved is still reported, and gives exit code 3" with scenarios {
+  with_meddling_editor(() => {
+    write_file("day.csv", day_file)
+    write_file("save-0", "")
+    write_file("away-0", "")
+    write_file("save-1", "oops")
+    outcome = run_command(saving_day, input: each("q\n", "e\nq\n", "r\n"))
+    expect outcome.exit_code == 3 and outcome.stderr.starts_with(cannot_save)
+    expect outcome.stdout.contains("== Scenario 1 ==\nACME has no opening price")
+    bring_folder_back()
+    expect read_file("out/book.csv") == day_book
+  })
+}
+
+test "a book is saved before its report is printed" with scenarios {
+  with_tool(() => {
+    write_file("day.csv", day_file)
+    process = start_command("day.csv ACME -r 10 --save acme.csv {each("--no-edit", "")}")
+    process.close_output()
+    expect process.wait_for_exit(1m) == 141 and read_file("acme.csv") == day_book
+  })
+}
+
+// Puts a link to the file of orders where the book is saved.
+fn linking_editor(_name: Str) -> u8 {
+  {
+    io.remove("acme.csv")
+    file_details.make_symlink("orders.csv", "acme.csv")
+  } catch e {
+    panic("the fake editor failed: {e}")
+  }
+
+  0
+}
+
+test "a link that's made during an edit can't lead a save to the file of orders" with scenarios {
+  scenarios.run(main, autostart: false, other_programs: linking_editor, () => {
+    write_file("orders.csv", example)
+    outcome = run_command("EDITOR=vi orders.csv ACME -r 10 --save acme.csv")
+    expect outcome.exit_code == 3 and outcome.stderr.contains("it's the file of orders")
+    expect read_file("orders.csv") == example.utf8_lossy()
+  })
+}
+
+data SavingRound { round: Round, is_folder_away: Bool }
+type SavingRounds = List<SavingRound> where 1 <= it.size <= 5
+
+// What saving should have done after some rounds.
+data Saves { in_file: List<Order>, failures: Int = 0, is_unsaved: Bool = false }
+
+// Also checks the book that the editor found at the start of each round.
+fn expect_saves(market: Market, original: [Order], rounds: [SavingRound]) -> Saves {
+  var saves = Saves { in_file: original }, in_table = copy original
+  for at, saving in rounds {
+    expect read_file("found-{at}") == market.saved_book(saves.in_file)
+    book = edited(in_table, saving.round.change, "new{at}")
+    if saving.round.ending == :saved {
+      saves.is_unsaved = saving.is_folder_away
+      if saving.is_folder_away { saves.failures += 1 } else { saves.in_file = book }
+    }
+
+    if saving.round.ending != :editor_failed { in_table = book }
+    if saving.round.then_reset { in_table = original }
+  }
+
+  saves
+}
+
+test "a whole session saves what the model does, and prints the same as without --save" (
+  drawn: Drawn,
+  tick: TickSize,
+  lot: Lot,
+  reference: SmallPrice,
+  collar: SmallCollar?,
+  saving_rounds: SavingRounds,
+) with scenarios {
+  market = Market { tick, lot, setup: Setup { reference, collar } }
+  original = book_of(drawn) + [buy("b", 2, 7), sell("s", 2, 3)]
+  rounds = saving_rounds.map(saving => copy saving.round)
+  with_meddling_editor(() => {
+    write_file("orders.csv", market.saved_book(original))
+    expected = prepare_rounds(market, original, rounds)
+    for at, saving in saving_rounds {
+      if saving.is_folder_away { write_file("away-{at}", "") }
+    }
+
+    command = "EDITOR=vi orders.csv X {options_for(market)} --save out/book.csv"
+    outcome = run_command(command, input: answers_for(rounds))
+    bring_folder_back()
+
+    saves = expect_saves(market, original, saving_rounds)
+    expect read_file("out/book.csv") == market.saved_book(saves.in_file)
+    expect plain_lines(outcome.stdout) == expected
+    expect outcome.stderr.count(cannot_save) == saves.failures
+    usual_code: u8 = if rounds[rounds.size - 1].ending == :saved { 0 } else { 1 }
+    expect outcome.exit_code == if saves.is_unsaved { 3 } else { usual_code }
+
+    if not saves.in_file.is_empty() {
+      reopened = run_command("out/book.csv X {options_for(market)} --no-edit")
+      expect plain_lines(reopened.stdout) == market.report(saves.in_file)
+    }
   })
 }

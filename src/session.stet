@@ -9,13 +9,21 @@ import ./comparison { History }
 import ./entries { Mistakes }
 import ./order_table { read_table, table_lists, write_table }
 import ./report { Stock }
+import ./saving { Destination, save_book }
 
 pub data NoEditor {}
 
 type Choice = edit_again | reset | quit
 
-// Returns false if the analyst quit after an edit that gave no results.
-pub fn explore(take original: Auction, stock: Stock) -> Bool {
+// How things stood when the analyst quit.
+pub table Ending | exit_code: u8 {
+  finished       | 0
+  no_results     | 1  // The last edit gave none.
+  unsaved        | 3  // The latest report's book couldn't be saved.
+}
+
+// The original book has already been saved, if there's a destination.
+pub fn explore(take original: Auction, stock: Stock, destination: Destination?) -> Ending {
   // A scenario is the auction of exactly the table that was last saved, for this stock.
   claim before History.add(_, scenario) {
     last user.any_editor(_, _, _) returned :saved(saved)
@@ -37,10 +45,14 @@ pub fn explore(take original: Auction, stock: Stock) -> Bool {
 
   // This is the text as it was last saved, so the analyst's comments and mistakes are still there.
   var table = copy original_table
+  var is_unsaved = false
   loop {
     scenario = if edit_table(edit table) { recompute(table, stock) } else { none }
     has_results = scenario is not none
-    if take scenario is some(auction) { io.write_stdout("\n{history.add(auction)}") }
+    if take scenario is some(auction) {
+      is_unsaved = not save_book(destination, auction.orders, stock)
+      io.write_stdout("\n{history.add(auction)}")
+    }
 
     match ask_what_next() {
       :edit_again => {}
@@ -48,7 +60,8 @@ pub fn explore(take original: Auction, stock: Stock) -> Bool {
         table = copy original_table
         history.reset()
       }
-      :quit => return has_results
+      :quit if is_unsaved => return :unsaved
+      :quit => return if has_results { :finished } else { :no_results }
     }
   }
 }

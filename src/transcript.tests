@@ -43,6 +43,12 @@ pub fn Market.cells(self, order: Order) -> List<Text> {
   ]
 }
 
+// The file that --save should write for this book.
+pub fn Market.saved_book(self, book: [Order]) -> Text {
+  rows = book.map(order => "X,{@cells(order).join(",")}\n")
+  "symbol,id,side,shares,limit,time\n{rows.join("")}"
+}
+
 fn Market.row(self, order: Order) -> Text {
   var cells = @cells(order)
   cells[2] = @shares_text(order.shares)
