@@ -36,13 +36,14 @@ claim before run(original, stock, _, _) {
 // Opens a stock's auction book in your editor, and shows which orders set the opening price.
 // A limit of market or MKT makes a market order, which accepts any price and is filled first.
 // With a collar, the price is the best one within that percent of the reference, if any trades.
+// With --save, each report's book replaces PATH, which you can open later. PATH can't be FILE.
 data Options {
   file: cli.File,     // a CSV file with the columns symbol, id, side, shares, limit and time
   symbol: Symbol,     // the stock whose book to open
   reference: Amount,  // the price that breaks the last tie, such as the previous close
   tick: Tick = 0.01,  // the step from one price to the next
   collar: Percent?,   // how far the price may be from the reference, from 0.01 to 100
-  save: cli.File?,    // keep the latest report's book in this file, replacing what's there
+  save: cli.File?,    // keep the latest report's book here, as a file of orders
   no_edit: Bool,      // report on the book as it is, without opening an editor
 }
 

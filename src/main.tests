@@ -3,7 +3,8 @@ import file_details
 import io
 import system
 import server/scenarios {
-  CommandResult, check_all_or_nothing, main_host, read_file, run_command, start_command, write_file,
+  CommandResult, check_all_or_nothing, check_concurrent, read_file, run_command, start_command,
+  write_file,
 }
 import ./samples { Setup, SmallCollar, SmallOrder, SmallPrice, book_of, buy, sell }
 import ./transcript { Lot, Market, TickSize, plain_lines }
@@ -78,10 +79,11 @@ test "the report has the price, the fills and the pivotal orders" with scenarios
   })
 }
 
-test "the help explains market orders and the collar" with scenarios {
+test "the help explains market orders, the collar and saving" with scenarios {
   with_tool(() => {
     help = run_command("--help").stdout
     expect help.contains("market or MKT") and help.contains("--collar PERCENT")
+    expect help.contains("--save PATH") and help.contains("PATH can't be FILE")
   })
 }
 
@@ -622,6 +624,15 @@ test "a kill, a power cut or a failing disk never leaves half a book" with scena
   with_tool(() => {
     if each(true, false) { write_file("acme.csv", day_book) }
     check_all_or_nothing("orders.csv ACME -r 10 --no-edit --save acme.csv")
+  })
+}
+
+test "two runs that save to the same file leave one whole book" with scenarios {
+  with_tool(() => {
+    check_concurrent(
+      "orders.csv ACME -r 10 --no-edit --save book.csv",
+      "orders.csv BOLT -r 0.42 --tick 0.0001 --no-edit --save book.csv",
+    )
   })
 }
 

@@ -34,3 +34,8 @@ Collar: 45000 to 55000. Without it, the price would be 100001.
 Market orders left unfilled: 45,000 to buy.
 END
 head -n 4 out | diff expected -
+
+# That book is saved whole, and gives the same report when it's opened again.
+timeout 60 "$PROGRAM" orders.csv X -r 50000 --tick 1 --collar 10 --no-edit --save saved.csv | cmp out -
+sed -e '2,$s/$/:00/' -e 's/MKT/market/' orders.csv | cmp saved.csv -
+timeout 60 "$PROGRAM" saved.csv X -r 50000 --tick 1 --collar 10 --no-edit | cmp out -

@@ -61,3 +61,41 @@ if [ -w /dev/full ]; then
   "$PROGRAM" orders.csv ACME -r 10 --no-edit > /dev/full 2> err || code=$?
   [ "$code" = 3 ]
 fi
+
+# A save leaves nothing but the book in its folder, and the book opens as the last scenario did.
+mkdir books
+VISUAL=./editor "$PROGRAM" orders.csv ACME -r 10 < /dev/null > plain 2> err
+VISUAL=./editor "$PROGRAM" orders.csv ACME -r 10 --save books/acme.csv < /dev/null > out 2> err
+cmp plain out
+[ "$(ls -A books)" = acme.csv ]
+"$PROGRAM" books/acme.csv ACME -r 10 --no-edit > out
+expect_text out 'ACME opens at 10.00'
+
+# Neither the file of orders nor standard output can be saved to.
+ln orders.csv hard.csv
+ln -s orders.csv soft.csv
+for path in "$PWD/orders.csv" hard.csv soft.csv /dev/stdout; do
+  {
+    code=0
+    "$PROGRAM" orders.csv ACME -r 10 --no-edit --save "$path" 2> err || code=$?
+    echo "$code"
+  } | cat > out
+  [ "$(cat out)" = 2 ]
+  expect_text err "can't save the book to $path: "
+done
+cmp before.csv orders.csv
+
+# This editor removes the book's folder the first time, and makes a new one the second.
+cat > toggler <<'END'
+#!/bin/sh
+if [ -d books ]; then rm -r books; else mkdir books; fi
+END
+chmod +x toggler
+printf 'e\nq\n' | VISUAL=./toggler "$PROGRAM" orders.csv ACME -r 10 --save books/acme.csv > out 2> err
+expect_text err "can't save the book to books/acme.csv: no such file or folder"
+expect_text books/acme.csv 'ACME,B2,buy,200,10.01,09:02:00'
+
+code=0
+VISUAL=./toggler "$PROGRAM" orders.csv ACME -r 10 --save books/acme.csv < /dev/null > out 2> err || code=$?
+[ "$code" = 3 ]
+expect_text out '== Scenario 1 =='
