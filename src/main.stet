@@ -18,8 +18,20 @@ import ./terms { Percent, Terms }
 // The program changes no file but the editor's temporary one and the saved book.
 claim never uses files except [files.read, user.any_editor, io.save_with]
 
+// It only saves to the file that --save names, and only once it has found that this isn't the file
+// of orders.
+claim before io.save_with(path, _, _) {
+  any cli.read<Options>(_, _, _, _, _) returned options {
+    options.save is some(file)
+      and path == file.path()
+      and last io.is_same_file(first, second) returned false
+      and first == path
+      and second == options.file.path()
+  }
+}
+
 // The session is about the stock that the command line names, and starts from its book in the file.
-claim before run(original, stock, _, _) {
+claim before run(original, stock, destination, _) {
   any cli.read<Options>(_, _, _, _, _) returned options {
     stock.symbol == options.symbol
       and stock.tick == options.tick
@@ -27,6 +39,7 @@ claim before run(original, stock, _, _) {
       and stock.terms.ceiling == largest_limit(options.tick)
       and stock.terms.has_collar_of(options.collar)
       and original.terms == stock.terms
+      and (destination is none) == (options.save is none)
       and any io.read_text(path, _) returned text {
         path == options.file.path() and file_lists(text, stock.symbol, stock.tick, original.orders)
       }
@@ -76,8 +89,19 @@ fn load_book(file: Path, stock: Stock) -> List<Order> {
 
 // Returns the exit code.
 fn run(take original: Auction, stock: Stock, destination: Destination?, no_edit: Bool) -> u8 {
-  claim before explore(start, explored, _) { start == old original and explored == stock }
+  claim before explore(start, explored, to) {
+    start == old original and explored == stock and to == destination
+  }
+
   claim if no_edit { explore never called }
+
+  // Nothing is printed until the original book has been saved.
+  claim before io.write_stdout(_) {
+    save_book(destination, (old original).orders, stock) returned true
+  }
+
+  // It never looks like a success if the latest save failed.
+  claim if succeeds and last save_book returned false { result == 2 or result == 3 }
 
   if not save_book(destination, original.orders, stock) { return 2 }
   if no_edit {

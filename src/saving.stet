@@ -10,6 +10,11 @@ pub data Destination { path: Path, orders_file: Path }
 
 // Returns false, having said why, if there's a destination and the book couldn't be saved there.
 pub fn save_book(destination: Destination?, orders: [Order], stock: Stock) -> Bool {
+  // A book that couldn't be saved never goes unmentioned.
+  claim result == (destination is none or io.save_with returned _)
+  claim result or Log.line called
+  claim before replace_file(_, text) { text == write_book(orders, stock.symbol, stock.tick) }
+
   to = destination else return true
   replace_file(to, write_book(orders, stock.symbol, stock.tick)) catch e {
     reason: LogLine = match e {

@@ -31,6 +31,14 @@ pub fn explore(take original: Auction, stock: Stock, destination: Destination?) 
       and scenario.terms == stock.terms
   }
 
+  // Each scenario's book is saved before it's reported, and nothing else is saved.
+  claim before History.add(_, scenario) {
+    last save_book(destination, scenario.orders, stock) returned _
+  }
+
+  claim if succeeds { save_book.calls.size == History.add.calls.size }
+  claim if succeeds { (result == :unsaved) == (last save_book returned false) }
+
   // Editing again reopens what was just saved, even if it had mistakes.
   claim before user.any_editor(opened, _, _) {
     if last ask_what_next returned :edit_again
