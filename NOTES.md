@@ -51,3 +51,4 @@
 - A saved book has the header `symbol,id,side,shares,limit,time`, and then a row for each order in the table's order. Sides, limits and times are as in the report, shares have no commas, cells are quoted as CSV requires, and lines end with LF.
 - A failed save is reported on standard error, with PATH and the reason. For the original book, the program then exits with 2. For a scenario it carries on, and quitting exits with 3 unless a later scenario has been saved.
 - A save fails if PATH leads to the file of orders, by any spelling or link. That's checked before each save.
+- If PATH is a link, the file that it leads to is replaced, but a link in the temporary folder can't lead out of it. A pipe or a device, such as /dev/stdout, can't be saved to, though /dev/null can.

@@ -8,6 +8,7 @@ Opens one symbol's opening-auction book in your editor. After each edit it recom
     ./pivotal examples/orders.csv ACME --reference 10.00
     ./pivotal examples/orders.csv BOLT --reference 0.42 --tick 0.0001 --no-edit
     ./pivotal examples/orders.csv ACME --reference 10.00 --collar 2.75
+    ./pivotal examples/orders.csv ACME --reference 10.00 --save acme.csv
 
 The file is a CSV of orders with the columns `symbol`, `id`, `side`, `shares`, `limit` and `time`, as in [the example](examples/orders.csv). It's only read. Limits and the reference price must be multiples of `--tick`, which is 0.01 unless you set it. `--no-edit` prints the report without opening an editor. To keep a session's reports, add `| tee reports.txt`.
 
@@ -27,7 +28,7 @@ Delete, add or change lines, then save and close the editor. Deleting S2 from th
 
 A book of 100,000 orders is recomputed in under a second, and one of a million in about ten.
 
-The exit code is 0 on success, 1 if you quit after an edit that gave no results, 2 for a wrong option, a bad file or no editor, and 3 if the output couldn't be written or your answer couldn't be read.
+The exit code is 0 on success, 1 if you quit after an edit that gave no results, 2 for a wrong option, a bad file, no editor or an original book that couldn't be saved, and 3 if the output couldn't be written, your answer couldn't be read, or you quit while the latest report's book was unsaved.
 
 ## Market orders and the collar
 A limit of `market` or `MKT`, in any case, makes a market order, in the file or in the table. It accepts every price, and is filled before every limit order on its side. Among market orders the earlier time goes first, and then the higher row. One can be partly filled, and can be pivotal.
@@ -40,6 +41,21 @@ The report then has up to two more lines:
     Market orders left unfilled: 500 to buy.
 
 Neither a price nor a collar's end goes above the largest limit that's accepted, which is 92233720368.54 with the usual tick.
+
+## Saving a book
+`--save PATH` keeps the book of the latest report in PATH, as a file of orders that you can open another day or send to someone:
+
+    symbol,id,side,shares,limit,time
+    ACME,B1,buy,1500,market,09:01:12.250
+    ACME,S1,sell,1000,10.00,09:02:00
+
+It's written just before each report: for the original book, also with `--no-edit`, and for each scenario that gives results, even "no price". A file that's already there is replaced without asking, and is never left half written. A table with mistakes, a failed editor or a reset alone leaves it as it was. An emptied table gives the first line alone.
+
+Other symbols, extra columns, comments, the tick, the reference and the collar aren't saved, so give the same options when you open it. PATH can't be the file that you opened, since that's never changed, so carry on under a new name:
+
+    ./pivotal acme.csv ACME --reference 10.00 --save acme-2.csv
+
+If a book can't be saved, standard error says why. Folders aren't created. For the original book, the program stops there. For a scenario, the message comes just above its report, and you can carry on. To try again, mend the cause, edit again and close the editor.
 
 ## What's proved
 **The auction** keeps these rules for every book (see [src/auctions.stet](src/auctions.stet)):
@@ -76,11 +92,19 @@ That every good save does give a scenario is only tested, as are the prompt, res
 
 **A comparison** finds each order that was added, deleted or edited, or whose fill or pivotal status changed, and no others (see [src/comparison.stet](src/comparison.stet)). Choosing the two books to compare, and printing a row for each order found, are only tested.
 
-The compiler also checks that the program itself writes no file but the editor's temporary one. The editor runs with your rights, so that says nothing about it.
+**Saving** (see [src/saving.stet](src/saving.stet), and `write_book` in [src/order_file.stet](src/order_file.stet)):
+- Nothing is saved anywhere but at PATH, and only after the system has said, for that save, that PATH isn't your file of orders.
+- With `--save`, no report is printed until the original book has been saved. Each scenario's book is saved, or that's been tried, before its report is made, and nothing else in a session is saved.
+- A save that fails always prints a line on standard error. If the latest one failed, the exit code isn't 0 or 1 when you quit.
+- The text that's made for a save reads, as CSV, as the header and then a row for each order, in the book's order, whatever commas or quotes a symbol or an id has.
+
+What goes in each cell is only tested, and so is that a saved book opens with the same orders. So are handing that text to the disk, that it's never half written, and the words of the message.
+
+The compiler also checks that the program itself writes no file but the editor's temporary one and the saved book. The editor runs with your rights, so that says nothing about it.
 
 ## What's only tested or checked at run time
-Besides the limits above, writing the table, the text of prices and times, which ids are allowed, the error messages and the exit codes are only tested.
+Besides the limits above, writing the table, the text of prices and times, which ids are allowed, the error messages and the other exit codes are only tested.
 
-The price, fills and pivotal orders are also tested against a slow, independent model. So is all that a session prints on standard output, apart from its spacing, for generated books with market and limit orders, ticks, reference prices, collars, edits, mistakes, failed editors and resets. The scripts in test/ run the built program with a stand-in editor, and on books of 200,000 and 300,000 orders.
+The price, fills and pivotal orders are also tested against a slow, independent model. So is all that a session prints on standard output, apart from its spacing, for generated books with market and limit orders, ticks, reference prices, collars, edits, mistakes, failed editors and resets. With `--save`, such sessions also check the file after each edit, with saves that fail. A simulated disk tries kills, power cuts and two runs at once. The scripts in test/ run the built program with a stand-in editor, and on books of 200,000 and 300,000 orders.
 
 Outside the auction, overflow and indexes are guarded at run time. A book whose shares don't add up to a 64-bit integer is refused when it's read.
