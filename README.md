@@ -80,30 +80,36 @@ These stop at the computed outcome. Printing it, and adding up the unfilled mark
 
 Its time is proved to come from its own row, but working out that time from the text is only tested. So is that a correct file or table is accepted, and what's said about a wrong one.
 
-The proofs take the file's first row as its only header, compare symbols character for character, and end lines at LF. Refusing what would mislead you there is only tested: a second header that moves the columns, a symbol that only looks like yours, and any other kind of line break.
+The proofs take the file's first row as its only header, compare symbols character for character, and end lines at LF. These would mislead you there, so they're refused, but that's only tested:
+- a second header with the same six columns in other places
+- a symbol that differs from yours only by spaces or invisible characters
+- any other kind of line break
+
+Two things aren't noticed. If a second header renames any of the six columns, the rows below it are read by the first header. A symbol in another case, or with a look-alike letter, counts as another stock.
 
 **The session** (see [src/main.stet](src/main.stet) and [src/session.stet](src/session.stet)):
 - It starts from the file, the symbol, the tick, the reference price and the collar on the command line.
 - The collar allows exactly the positive multiples of the tick, up to the largest limit, that are within its percent of the reference (see [src/terms.stet](src/terms.stet)). Without `--collar` there's none.
 - Each scenario is the auction of the table that the editor has just saved, with that same tick, reference price and collar. A failed editor never gives one.
-- Editing again after a save reopens the text that you saved, even if it had mistakes. Any bytes in it that weren't UTF-8 come back as U+FFFD.
+- If the editor ended normally, editing again reopens the text that you saved in it, even if it had mistakes. Any bytes in it that weren't UTF-8 come back as U+FFFD.
 
-That every good save does give a scenario is only tested, as are the prompt, resets, and keeping the editor on the terminal.
+That every correct table does give a scenario is only tested, as are the prompt, resets, and keeping the editor on the terminal.
 
 **A comparison** finds each order that was added, deleted or edited, or whose fill or pivotal status changed, and no others (see [src/comparison.stet](src/comparison.stet)). Choosing the two books to compare, and printing a row for each order found, are only tested.
 
 **Saving** (see [src/saving.stet](src/saving.stet), and `write_book` in [src/order_file.stet](src/order_file.stet)):
-- Nothing is saved anywhere but at PATH, and only after the system has said, for that save, that PATH isn't your file of orders.
-- With `--save`, no report is printed until the original book has been saved. Each scenario's book is saved, or that's been tried, before its report is made, and nothing else in a session is saved.
-- A save that fails always prints a line on standard error. If the latest one failed, the exit code isn't 0 or 1 when you quit.
+- A book is never saved anywhere but at PATH, and only after a check that PATH isn't your file of orders. Repeating that check before each save is only tested.
+- With `--save`, no report is printed until the original book has been saved.
+- Before each scenario's report, its book is saved or the save fails.
+- A save that fails always prints a line on standard error. If the latest one failed, quitting doesn't count as a success. Turning that into the program's exit code is only tested.
 - The text that's made for a save reads, as CSV, as the header and then a row for each order, in the book's order, whatever commas or quotes a symbol or an id has.
 
-What goes in each cell is only tested, and so is that a saved book opens with the same orders. So are handing that text to the disk, that it's never half written, and the words of the message.
+It's only tested that a save succeeds when it can, that PATH holds the latest report's book when you quit, that it's never half written, and that it opens with the same orders. The text of each cell and the words of the message are only tested too.
 
 The compiler also checks that the program itself writes no file but the editor's temporary one and the saved book. The editor runs with your rights, so that says nothing about it.
 
 ## What's only tested or checked at run time
-Besides the limits above, writing the table, the text of prices and times, which ids are allowed, the error messages and the other exit codes are only tested.
+Besides the limits above, writing the table, the text of prices and times, which ids are allowed, the error messages and the exit codes are only tested.
 
 The price, fills and pivotal orders are also tested against a slow, independent model. So is all that a session prints on standard output, apart from its spacing, for generated books with market and limit orders, ticks, reference prices, collars, edits, mistakes, failed editors and resets. With `--save`, such sessions also check the file after each edit, with saves that fail. A simulated disk tries kills, power cuts and two runs at once. The scripts in test/ run the built program with a stand-in editor, and on books of 200,000 and 300,000 orders.
 
