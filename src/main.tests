@@ -339,6 +339,72 @@ test "every wrong row of the file is reported" with scenarios {
   })
 }
 
+// Expects the file to be refused, with nothing saved and no editor opened. Returns the messages.
+fn refusal_of_file(name: Str, lines: [Str]) -> Text {
+  write_file(name, "{lines.join("\n")}\n")
+  write_file("edits", "A>A")
+  messages = refusal("EDITOR=vi {name} A -r 10 --save book.csv {each("--no-edit", "")}")
+  expect read_file("book.csv") is none and read_file("edits") == "A>A"
+  messages
+}
+
+const changed_header: Str = "this header doesn't have all six columns where the first one has them"
+
+test "a joined file whose second header renames and moves columns is refused" with scenarios {
+  with_tool(() => {
+    (header, row) = each(
+      ("id,symbol,side,shares,price,time", "s,A,sell,100,10.00,09:01"),
+      ("symbol,id,side,price,qty,time", "A,s,sell,10,100,09:01"),
+    )
+    lines = ["symbol,id,side,shares,limit,time", "A,b,buy,100,10.00,09:00", header, row]
+    expect refusal_of_file("joined.csv", lines) == "pivotal: joined.csv:3: {changed_header}\n"
+  })
+}
+
+test "three headings make a header, whatever their case and spacing" with scenarios {
+  with_tool(() => {
+    lines = [
+      "symbol,id,side,shares,limit,time",
+      "A,b,buy,100,10.00,09:00",
+      "A,s,sell,60,10.00,09:01",
+      "ref, Symbol ,SIDE,qty,price,Time",
+      "s2,A,sell,40,9.99,09:02",
+    ]
+    expect refusal_of_file("three.csv", lines) == "pivotal: three.csv:4: {changed_header}\n"
+  })
+}
+
+test "a repeated header, and orders that spell some headings, are accepted" with scenarios {
+  with_tool(() => {
+    file = """
+      symbol,id,side,shares,limit,time,type,kind
+      A,b,buy,100,10.05,09:00,limit,shares
+      TIME,x,B,10,25.00,9.01am,limit,limit
+      SYMBOL,ID,Side,Shares,Limit,Time,desk,note
+      A,s1,sell,50,10.05,09:01,limit,
+      A,id,sell,100,10.00,09:02,limit,shares
+
+      """
+    stdout = """
+      A opens at 10.00 (reference 10.00).
+      Volume: 100 shares. Imbalance: none.
+
+      Fills (2 of 3 orders)
+      id  side  shares  limit  time      filled
+      b   buy      100  10.05  09:00:00     100
+      id  sell     100  10.00  09:02:00     100
+
+      Pivotal orders (2)
+      id  side  shares  limit  time      price without it
+      b   buy      100  10.05  09:00:00          no price
+      id  sell     100  10.00  09:02:00             10.05
+
+      """
+    write_file("fine.csv", file)
+    expect run_command("fine.csv A -r 10 --no-edit") == CommandResult { stdout }
+  })
+}
+
 test "a symbol can't bring an order of its own into the table" with scenarios {
   with_tool(() => {
     symbol = "X\nz buy 9 9 09:00 #"
