@@ -88,6 +88,59 @@ test "joining two files never loses or changes an order" (seed: Int, is_from_spr
   }
 }
 
+// What another system might call each column. The last two are extra ones.
+const other_names: List<Str> = ["ticker", "ref", "way", "qty", "price", "at", "desk", "note"]
+
+type Column = Int where 0 <= it < 8
+type Renamed = List<Column> where it.size <= 3
+type Spelling = plain | capitals | padded
+
+fn heading_of(column: Int, renamed: [Column], spelling: Spelling) -> Text {
+  is_kept = column < columns.size and not renamed.any(other => other == column)
+  name: Text = if is_kept { columns[column] } else { other_names[column] }
+  match spelling {
+    :plain => name
+    :capitals => name.upper_ascii()
+    :padded => " {name} "
+  }
+}
+
+test "a joined file that keeps three headings is read rightly, or refused at its header" (
+  seed: Int,
+  renamed: Renamed,
+  spelling: Spelling,
+  swaps: List<(Column, Column)>,
+) {
+  var rng = random.new(seed), layout: List<Int> = [0, 1, 2, 3, 4, 5, 6, 7]
+  rng.shuffle(edit layout)
+  buy_row: List<Str> = ["ACME", "a", "buy", "1", "2", "00:00", "north", ""]
+  sell_row: List<Str> = ["ACME", "b", "sell", "3", "4", "00:00", "south", ""]
+  var rows: List<List<Text>> = [layout.map(at => heading_of(at, [], :plain))]
+  rows.push(layout.map(at => copy buy_row[at]))
+
+  var moved = copy layout
+  for (from, to) in swaps { moved.swap(from, to) }
+  rows.push(moved.map(at => heading_of(at, renamed, spelling)))
+  rows.push(moved.map(at => copy sell_row[at]))
+  text = rows.map(row => row.join(",")).join("\n")
+
+  are_six_in_place = every at in 0..columns.size {
+    moved.find(at) == layout.find(at) and not renamed.any(other => other == at)
+  }
+
+  if are_six_in_place {
+    expect read_book(text, "ACME", tick: 0.01) == [buy("a", 1, 200), sell("b", 3, 400)]
+  } else {
+    expect mistakes_in(text) is [mistake] and mistake.starts_with("3: this header ")
+  }
+}
+
+test "a row with only two different headings isn't a header, however often it has them" {
+  (first, second) = (columns[each(0..6)], columns[each(0..6)])
+  row = "{first},{second},{first.upper_ascii()},{second},{first},{second}"
+  expect read_book("{header}{row}\nACME,a,buy,1,10,00:00\n", "ACME", 0.01) == [buy("a", 1, 1000)]
+}
+
 test "every wrong row is reported" {
   rows = """
     ACME,a,buy,1,10,09:00
