@@ -34,7 +34,7 @@
 - A row whose symbol looks like the one asked for, but differs in its spacing or by invisible characters, is a mistake.
 - Symbols and ids are case-sensitive. Sides and column names aren't.
 - The book comes from a CSV file, and the reference price from an option. The CSV's columns may be in any order, extra ones are ignored, and cells are trimmed. None of the six may appear twice. Other symbols' rows only have to be valid CSV and name a symbol.
-- The header may come again, as in files that were joined. It's a mistake if it then has the six columns in other places. A row with a valid side and time is never taken for a header.
+- The header may come again, as in files that were joined. A later row counts as a header if it has at least three different ones of the six headings, unless it has a valid side and time. It's a mistake unless all six are where the first header has them, and nothing below it is then read.
 - A symbol with no orders in the file is an error. An emptied table is a scenario with no price.
 - The original book's report is printed before the editor first opens.
 - Fills list only the orders that get shares, in priority order. Pivotal orders are in the table's order.

@@ -7,6 +7,10 @@ import ./orders { Order, Side, is_valid_book }
 
 const columns: List<Text> = ["symbol", "id", "side", "shares", "limit", "time"]
 
+// A later row with this many different headings counts as a header.
+const min_headings = 3
+const changed_header: Str = "this header doesn't have all six columns where the first one has them"
+
 // The orders are those of the rows whose symbol is exactly this one, all of them and in order.
 pub spec fn file_lists(text: Str, symbol: Str, tick: Tick, orders: [Order]) -> Bool {
   rows = csv.table_of(csv.without_bom(text, true), ',')
@@ -86,6 +90,7 @@ fn collect_rows(edit collector: Collector, text: Str, symbol: Str) {
   spec rows = csv.table_of(csv.without_bom(text, true), ',')
   prove names.size == rows[0].size
   prove every at, name in names { name == rows[0][at].trim().lower_ascii() }
+  symbol_as_seen = as_seen(symbol)
   spec var done = 1
   while reader.next() {
     invariant collector.tick == old collector.tick
@@ -111,11 +116,9 @@ fn collect_rows(edit collector: Collector, text: Str, symbol: Str) {
     }
 
     spec done += 1
-    if row.moves_columns() {
-      return collector.reject(reader.line, "this header has the columns in another order")
-    }
+    if row.is_changed_header() { return collector.reject(reader.line, changed_header) }
 
-    if symbol_mistake(row.cell("symbol"), symbol) is some(message) {
+    if symbol_mistake(row.cell("symbol"), symbol, symbol_as_seen) is some(message) {
       collector.reject(reader.line, message)
     }
 
@@ -138,26 +141,34 @@ fn Row.cell(self, column: Str) -> Str {
 }
 
 // Files that were joined each bring a header, and all their rows are read by the first one.
-fn Row.moves_columns(self) -> Bool {
-  columns.all(column => @cells.any(text => is_heading(text, column)))
+fn Row.is_changed_header(self) -> Bool {
+  // This is quick, and rules out nearly every row.
+  if @cells.count(is_any_heading) < min_headings { return false }
+  columns.count(column => @cells.any(text => is_heading(text, column))) >= min_headings
     and not columns.all(column => is_heading(@cell(column), column))
     and not @has_side_and_time()
 }
 
-// Such a row is an order, even if its extra cells happen to spell the six headings.
+// Such a row is an order, even if its extra cells happen to spell headings.
 fn Row.has_side_and_time(self) -> Bool {
   Side.from_name(@cell("side").lower_ascii()) is not none and parse_time(@cell("time")) is not none
 }
 
-fn is_heading(text: Str, column: Str) -> Bool {
-  text.trim_prefix("\u{feff}").trim().equals_no_case_ascii(column)
+fn is_heading(text: Str, column: Str) -> Bool { bare(text).equals_no_case_ascii(column) }
+
+fn is_any_heading(text: Str) -> Bool {
+  name = bare(text)
+  columns.any(column => name.equals_no_case_ascii(column))
 }
 
+// A joined file brings its byte-order mark with it.
+fn bare(text: Str) -> Str { text.trim_prefix("\u{feff}").trim() }
+
 // A row is only left out if the analyst can see that it's another stock's.
-fn symbol_mistake(found: Str, wanted: Str) -> Text? {
+fn symbol_mistake(found: Str, wanted: Str, wanted_as_seen: Str) -> Text? {
   seen = as_seen(found)
   if seen.is_empty() { return "the symbol is missing" }
-  if found == wanted or seen != as_seen(wanted) { return none }
+  if found == wanted or seen != wanted_as_seen { return none }
   "the symbol differs from \"{wanted}\" only by spaces or invisible characters"
 }
 

@@ -64,7 +64,7 @@ test "a second header that moves the columns is a mistake" {
     "id,symbol,side,shares,limit,time\nb,ACME,sell,500,9,09:00\n",
     "symbol,id,side,limit,shares,time\nACME,b,sell,9,500,09:00\n",
   )
-  expect mistakes_in("{first}{second}") == ["3: this header has the columns in another order"]
+  expect mistakes_in("{first}{second}") == ["3: {changed_header}"]
 }
 
 // A file with one order in it, which has the columns in this order.
@@ -131,7 +131,7 @@ test "a joined file that keeps three headings is read rightly, or refused at its
   if are_six_in_place {
     expect read_book(text, "ACME", tick: 0.01) == [buy("a", 1, 200), sell("b", 3, 400)]
   } else {
-    expect mistakes_in(text) is [mistake] and mistake.starts_with("3: this header ")
+    expect mistakes_in(text) == ["3: {changed_header}"]
   }
 }
 
@@ -198,8 +198,7 @@ test "an order isn't taken for a header because of its extra cells" {
 
 test "a second header is still one if an extra heading looks like a side, or like a time" {
   second = each("id,symbol,buy,shares,limit,time,side", "id,symbol,side,shares,limit,09:30,time")
-  expect mistakes_in("symbol,id,side,shares,limit,time,note\n{second}\n")
-    == ["2: this header has the columns in another order"]
+  expect mistakes_in("symbol,id,side,shares,limit,time,note\n{second}\n") == ["2: {changed_header}"]
 }
 
 // The headings are drawn from a few, so that they often repeat.
