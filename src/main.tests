@@ -405,6 +405,64 @@ test "a repeated header, and orders that spell some headings, are accepted" with
   })
 }
 
+const hiding_cell: Str =
+  "a cell holds a line break and 6 or more commas, so it could hide a row. Look for a stray \""
+
+test "ditto marks that hide an order are refused, in any row or column" with scenarios {
+  with_tool(() => {
+    in_note: List<Str> = [
+      "symbol,id,side,shares,limit,time,note",
+      "A,b,buy,100,10.05,09:00,desk 4",
+      `A,s1,sell,50,10.05,09:01,"`,
+      `A,s2,sell,100,10.00,09:02,"`,
+    ]
+    in_other_stock: List<Str> = [
+      "symbol,desk,id,side,shares,limit,time",
+      "A,north,b,buy,100,10.05,09:00",
+      "A,north,s1,sell,50,10.05,09:01",
+      `B,",x,buy,10,5.00,09:01`,
+      `A,",s2,sell,100,10.00,09:02`,
+    ]
+    in_header: List<Str> = [
+      `symbol,id,side,shares,limit,time,"`,
+      `A,s2,sell,100,10.00,09:02,"`,
+      "A,b,buy,100,10.05,09:00,desk 4",
+      "A,s1,sell,50,10.05,09:01,desk 4",
+    ]
+    (lines, line) = each((in_note, 3), (in_other_stock, 4), (in_header, 1))
+    expect refusal_of_file("ditto.csv", lines) == "pivotal: ditto.csv:{line}: {hiding_cell}\n"
+  })
+}
+
+test "a note may span lines, or have many commas" with scenarios {
+  with_tool(() => {
+    lines = [
+      "symbol,id,side,shares,limit,time,note",
+      `A,b,buy,100,10.05,09:00,"called Monday, Tuesday, Wednesday,`,
+      `Thursday, Friday, and today"`,
+      `A,s1,sell,50,10.05,09:01,"was A,s0,sell,50,10.06,09:00,desk 4, amended"`,
+      `A,s2,sell,100,10.02,09:02,""""`,
+    ]
+    stdout = """
+      A opens at 10.02 (reference 10.00).
+      Volume: 100 shares. Imbalance: none.
+
+      Fills (2 of 3 orders)
+      id  side  shares  limit  time      filled
+      b   buy      100  10.05  09:00:00     100
+      s2  sell     100  10.02  09:02:00     100
+
+      Pivotal orders (2)
+      id  side  shares  limit  time      price without it
+      b   buy      100  10.05  09:00:00          no price
+      s2  sell     100  10.02  09:02:00             10.05
+
+      """
+    write_file("notes.csv", "{lines.join("\n")}\n")
+    expect run_command("notes.csv A -r 10 --no-edit") == CommandResult { stdout }
+  })
+}
+
 test "a symbol can't bring an order of its own into the table" with scenarios {
   with_tool(() => {
     symbol = "X\nz buy 9 9 09:00 #"
