@@ -224,6 +224,39 @@ test "extra columns never change the book" (extras: List<Extra>) {
   expect read_book(text, "ACME", tick: 0.01) == [buy("a", 1, 1000)]
 }
 
+// What someone might type in a column of notes, with no thought for CSV.
+table Note | cell: Str {
+  words    | "desk 4"
+  ditto    | `"`
+  unclosed | `"urgent`
+  inches   | `12"`
+}
+
+data NotedLine { is_ours: Bool, note: Note }
+
+test "stray quotes in a column never take a line's order out of the book" (
+  heading: Note,
+  lines: List<NotedLine>,
+  position: u8,
+  has_second_extra: Bool,
+) {
+  var rows: List<List<Text>> = [columns], orders = List<Order>()
+  for at, line in lines {
+    rows.push([if line.is_ours { "ACME" } else { "BOLT" }, "o{at}", "buy", "1", "10", "00:00"])
+    if line.is_ours { orders.push(buy("o{at}", 1, 1000)) }
+  }
+
+  for at, edit row in rows {
+    if has_second_extra { row.push("") }
+    row.insert(
+      Int(position) % (row.size + 1),
+      if at == 0 { heading.cell } else { lines[at - 1].note.cell },
+    )
+  }
+
+  expect_nothing_lost(rows.map(row => row.join(",")).join(each("\n", "\r\n")), "ACME", orders)
+}
+
 test "a damaged file never causes a panic" (position: u16, new_byte: u8?) {
   var bytes = copy "{header}ACME,a,buy,100,10.05,09:00:01.250\n".bytes
   at = Int(position) % bytes.size
