@@ -13,6 +13,7 @@
 7. My file of orders is never changed, even if `--save` names it.
 8. Opening a saved book that has orders, with the same symbol, tick, reference and collar, gives the same orders in the same order, and so the same price, fills and pivotal orders.
 9. A book that couldn't be saved never goes unmentioned.
+10. A file with a changed header, or a cell that could hide a row, by the rules below, never gives a report.
 
 ## Other rules
 - Time priority decides which order is partly filled. It's the latest *of those that get any shares* at the marginal price, and later ones get none. A side's marginal price is the worst limit that gets shares, which needn't be the opening price.
@@ -35,6 +36,7 @@
 - Symbols and ids are case-sensitive. Sides and column names aren't.
 - The book comes from a CSV file, and the reference price from an option. The CSV's columns may be in any order, extra ones are ignored, and cells are trimmed. None of the six may appear twice. Other symbols' rows only have to be valid CSV and name a symbol.
 - The header may come again, as in files that were joined. A later row counts as a header if it has at least three different ones of the six headings, unless it has a valid side and time. It's a mistake unless all six are where the first header has them, and nothing below it is then read.
+- A cell is a mistake if it holds a line break and at least as many commas as separate the header's columns, since it could hide a row. That goes for the header too, and for every column and symbol. Any kind of line break counts, as in the table.
 - A symbol with no orders in the file is an error. An emptied table is a scenario with no price.
 - The original book's report is printed before the editor first opens.
 - Fills list only the orders that get shares, in priority order. Pivotal orders are in the table's order.

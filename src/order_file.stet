@@ -1,6 +1,6 @@
 // Picks one symbol's book out of a CSV file of queued orders, and writes a book as such a file.
 import csv
-import ./appearance { as_seen }
+import ./appearance { as_seen, has_line_break }
 import ./entries { Collector, Entry }
 import ./notation { Tick, limit_text, parse_time, time_text }
 import ./orders { Order, Side, is_valid_book }
@@ -87,6 +87,11 @@ fn collect_rows(edit collector: Collector, text: Str, symbol: Str) {
     return collector.reject(reader.line, "the header has no column for {missing.join(", ")}")
   }
 
+  commas_per_row = names.size - 1
+  if could_hide_row(reader.row, commas_per_row) {
+    return collector.reject(reader.line, hiding_cell(commas_per_row))
+  }
+
   spec rows = csv.table_of(csv.without_bom(text, true), ',')
   prove names.size == rows[0].size
   prove every at, name in names { name == rows[0][at].trim().lower_ascii() }
@@ -101,6 +106,12 @@ fn collect_rows(edit collector: Collector, text: Str, symbol: Str) {
     }
 
     row = Row { names, cells: reader.row }
+    if could_hide_row(row.cells, commas_per_row) {
+      collector.reject(reader.line, hiding_cell(commas_per_row))
+      spec done += 1
+      continue
+    }
+
     if row.cells.size != names.size {
       fail csv.ParseError { line: reader.line, kind: :wrong_cell_count }
     }
@@ -131,6 +142,21 @@ fn collect_rows(edit collector: Collector, text: Str, symbol: Str) {
       time: row.cell("time"),
     })
   }
+}
+
+// Two stray quotes, such as ditto marks, make one cell of all that's between them. If they're in
+// the same column, that takes in a line break and at least a whole row's commas.
+fn could_hide_row(cells: [Text], commas_per_row: Int) -> Bool {
+  cells.any(
+    text => text.size > commas_per_row
+      and text.bytes.count(byte => byte == ',') >= commas_per_row
+      and has_line_break(text)
+  )
+}
+
+fn hiding_cell(commas_per_row: Int) -> Text {
+  found = "a cell holds a line break and {commas_per_row} or more commas"
+  "{found}, so it could hide a row. Look for a stray \""
 }
 
 // A row of the file, and the names of the header's columns.

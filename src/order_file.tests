@@ -210,18 +210,50 @@ table Heading | cell: Str {
   quoted      | `"id,side"`
 }
 
-data Extra { position: u8, heading: Heading, content: Text }
+data Extra { position: u8, heading: Heading, content: Text, commas: u8 }
 
-test "extra columns never change the book" (extras: List<Extra>) {
+const line_breaks: List<Str> = ["\n", "\u{b}", "\u{c}", "\r", "\u{85}", "\u{2028}", "\u{2029}"]
+
+test "extra columns never change the book, and only refuse it if they could hide a row" (
+  extras: List<Extra>,
+) {
   var headings = copy columns, cells: List<Text> = ["ACME", "a", "buy", "1", "10", "00:00"]
   for extra in extras {
     at = Int(extra.position) % (cells.size + 1)
     headings.insert(at, extra.heading.cell)
-    cells.insert(at, "\"{extra.content.replace("\"", "\"\"")}\"")
+    content = extra.content + ",".repeat(extra.commas % 16)
+    cells.insert(at, "\"{content.replace("\"", "\"\"")}\"")
   }
 
   text = "{headings.join(",")}\n{cells.join(",")}\n"
-  expect read_book(text, "ACME", tick: 0.01) == [buy("a", 1, 1000)]
+  spanning = cells.filter(cell => line_breaks.any(mark => cell.contains(mark)))
+  if spanning.any(cell => cell.split(',').count() >= headings.size) {
+    expect mistakes_in(text) == ["2: {hiding_cell(headings.size - 1)}"]
+  } else {
+    expect read_book(text, "ACME", tick: 0.01) == [buy("a", 1, 1000)]
+  }
+}
+
+test "a cell may span lines until it has as many commas as the header" {
+  extras = each(1..4)
+  (gap, mark) = (",".repeat(extras), line_breaks[each(0..line_breaks.size)])
+  start = "symbol,id,side,shares,limit,time{gap}\nACME,a,buy,1,10,00:00{gap}\"{mark}"
+  expect read_book("{start}{",".repeat(4 + extras)}\"\n", "ACME", 0.01) == [buy("a", 1, 1000)]
+  expect mistakes_in("{start}{",".repeat(5 + extras)}\"\n") == ["2: {hiding_cell(5 + extras)}"]
+}
+
+test "each cell that could hide a row is reported where its row starts, among other mistakes" {
+  rows = """
+    ACME,a,buy,1,10,09:00,"two
+    lines"
+    ACME,b,buy,1,10,09:00,"
+    ACME,c,buy,1,10,09:00,"
+    ACME,d,hold,1,10,09:00,
+    BOLT,",buy,1,10,09:00,
+    ACME,f,buy,1,10,09:00,"
+    """
+  expect mistakes_in("symbol,id,side,shares,limit,time,note\n{rows}")
+    == ["4: {hiding_cell(6)}", `6: the side must be buy or sell, not "hold"`, "7: {hiding_cell(6)}"]
 }
 
 // What someone might type in a column of notes, with no thought for CSV.
