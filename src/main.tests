@@ -2,9 +2,10 @@
 import file_details
 import io
 import system
+import tasks
 import server/scenarios {
-  CommandResult, check_all_or_nothing, check_concurrent, read_file, run_command, start_command,
-  write_file,
+  CommandResult, HostProcess, check_all_or_nothing, check_concurrent, read_file, run_command,
+  start_command, write_file,
 }
 import ./samples { Setup, SmallCollar, SmallOrder, SmallPrice, book_of, buy, sell }
 import ./transcript { Lot, Market, TickSize, plain_lines }
@@ -614,6 +615,39 @@ test "a reader that goes away ends the tool quietly" with scenarios {
     process = start_command("orders.csv ACME -r 10 --no-edit")
     process.close_output()
     expect process.wait_for_exit(1m) == 141 and process.stderr() == ""
+  })
+}
+
+// Plays a round as replacing_editor does, but takes a minute over it.
+fn slow_editor(name: Str) -> u8 {
+  _ = tasks.sleep(1m)
+  replacing_editor(name)
+}
+
+// Starts a session whose reader goes away during this round's edit, as tee does at a Ctrl-C.
+fn lose_reader(command: Str, round: Int = 0, answers: Str = "") -> HostProcess {
+  process = start_command(command)
+  process.type_text(answers)
+  process.close_input()
+  scenarios.wait(30s + 1m * round)
+  process.close_output()
+  process
+}
+
+// The path in the last message, if that says where a table is.
+fn kept_path(process: HostProcess) -> Text? {
+  messages = process.stderr()
+  copy try messages.trim_end().cut_text("pivotal: what you saved is in ").1
+}
+
+test "a table is kept if its report can't be written" with scenarios {
+  scenarios.run(main, autostart: false, other_programs: slow_editor, () => {
+    write_file("orders.csv", example)
+    table = "# without S2\r\nB1   BUY 700 10.05 09:01:12  # café\n\nS1 sell 300 mkt 09:02:40"
+    write_file("save-0", table)
+    process = lose_reader("EDITOR=vi orders.csv ACME -r 10 {each("", "--save acme.csv")}")
+    expect process.wait_for_exit(1m) == 141
+    expect kept_path(process) is some(path) and read_file(path) == table
   })
 }
 

@@ -62,6 +62,24 @@ if [ -w /dev/full ]; then
   [ "$code" = 3 ]
 fi
 
+# This reader goes away while the editor is open, as tee does at a Ctrl-C. The table is kept.
+mkfifo reports opened gone
+cat > patient <<'END'
+#!/bin/sh
+echo > opened
+cat gone
+printf '# mine\r\nB1 buy 5 10 09:00' | tee table > "$1"
+END
+chmod +x patient
+mkdir kept
+timeout 60 sh -c '{ cat opened > /dev/null; } < reports; : > gone' &
+code=0
+TMPDIR="$PWD/kept" VISUAL=./patient timeout 60 "$PROGRAM" orders.csv ACME -r 10 < /dev/null > reports 2> err || code=$?
+wait
+[ "$code" = 141 ]
+expect_text err 'pivotal: what you saved is in '
+cmp table "$(sed -n 's/^pivotal: what you saved is in //p' err)"
+
 # A save leaves nothing but the book in its folder, and the book opens as the last scenario did.
 mkdir books
 VISUAL=./editor "$PROGRAM" orders.csv ACME -r 10 < /dev/null > plain 2> err
