@@ -912,6 +912,39 @@ test "a whole session prints what the model does" (
   })
 }
 
+test "whenever the reader goes, the table that loses its report is kept, and no other" (
+  drawn: Drawn,
+  rounds: Rounds,
+  cut: Row,
+  is_saving: Bool,
+) with scenarios {
+  market = Market { tick: :cent, lot: :single, setup: Setup { reference: 5 } }
+  original = book_of(drawn) + [buy("b", 2, 7), sell("s", 2, 3)]
+  cut_round = cut % rounds.size
+  scenarios.run(main, autostart: false, other_programs: slow_editor, () => {
+    write_file("orders.csv", market.saved_book(original))
+    _ = prepare_rounds(market, original, rounds)
+    save = if is_saving { "--save book.csv" } else { "" }
+    command = "EDITOR=vi orders.csv X {options_for(market)} {save}"
+    process = lose_reader(command, cut_round, answers_for(rounds))
+    exit_code = process.wait_for_exit(1h)
+
+    // A round that gives no results has no report to lose.
+    match rounds[cut_round..].find_where(round => round.ending == :saved) {
+      some(later) => {
+        expect exit_code == 141
+        expect kept_path(process) is some(path)
+          and read_file(path) == read_file("save-{cut_round + later}")
+      }
+      none => expect exit_code == 1
+    }
+
+    drafts = process.stderr().count("what you saved is in ")
+    failures = process.stderr().count("the editor exited with code 1")
+    expect drafts == failures + Int(exit_code == 141)
+  })
+}
+
 // Plays a round as replacing_editor does. It also keeps the saved book that it finds in round N as
 // "found-N", and moves the book's folder away for that round if there's a file "away-N".
 fn meddling_editor(_name: Str) -> u8 {

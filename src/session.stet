@@ -47,6 +47,11 @@ pub fn explore(take original: Auction, stock: Stock, destination: Destination?) 
     }
   }
 
+  // If a scenario's report can't be written, the session doesn't end without a word.
+  claim if History.add called {
+    after io.write_stdout(_) failed _ { Log.line called }
+  }
+
   original_table = write_table(original, stock)
   var history = History.new(original, stock)
   io.write_stdout(history.original_report())
