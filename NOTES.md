@@ -14,6 +14,8 @@
 8. Opening a saved book that has orders, with the same symbol, tick, reference and collar, gives the same orders in the same order, and so the same price, fills and pivotal orders.
 9. A book that couldn't be saved never goes unmentioned.
 10. A file with a changed header, or a cell that could hide a row, by the rules below, never gives a report.
+11. If a scenario's report can't be written, I'm told where my table is, or that it couldn't be kept.
+12. Keeping a table never replaces another file.
 
 ## Other rules
 - Time priority decides which order is partly filled. It's the latest *of those that get any shares* at the marginal price, and later ones get none. A side's marginal price is the worst limit that gets shares, which needn't be the opening price.
@@ -42,13 +44,14 @@
 - Fills list only the orders that get shares, in priority order. Pivotal orders are in the table's order.
 - A table with mistakes gives no results. Each wrong line is reported, and editing again reopens the table as it was saved.
 - The table's lines end with LF or CR LF. Any other line break inside a line, such as a lone carriage return, a form feed or U+2028, is a mistake, even in a comment.
-- The editor has to save UTF-8. Other bytes become U+FFFD, so they're a mistake in an order, and a comment loses its accented letters when the table reopens.
+- The editor has to save UTF-8. Other bytes become U+FFFD, so they're a mistake in an order, and a comment loses its accented letters when the table reopens, or is kept after a lost report.
 - A table that comes back untouched is a scenario with no changes, and gets no warning. What an editor saves after it has returned is never read.
 - If the editor exits with an error, that edit isn't used. If it had saved a change, the file is kept and its path is printed.
 - A scenario is compared with the last one that gave results, or with the original at first and after a reset.
 - At the prompt, Enter edits again and the end of the input quits. Nothing is kept after quitting, except the book that `--save` wrote.
 - The editor draws on the terminal, if there is one, even when the reports go to a file or a pipe.
-- Reports go to standard output, and the prompt and errors to standard error. A closed output pipe ends the program quietly with 141.
+- Reports go to standard output, and the prompt and errors to standard error. A closed output pipe ends the program with 141, quietly if that's during the original report.
+- If a scenario's report can't be written, for any reason and even with `--save`, its table is kept in a new file in the temporary folder, which only its owner can read. Standard error gives the path, or says why it couldn't be kept. The exit code is the same either way.
 - `--save PATH` writes the book of each report before that report is printed, even one with no price. It replaces the file at PATH whole or not at all, and creates no folder. A wrong option, a bad file, a table with mistakes, a failed editor and a reset write nothing.
 - A saved book has the header `symbol,id,side,shares,limit,time`, and then a row for each order in the table's order. Sides, limits and times are as in the report, shares have no commas, cells are quoted as CSV requires, and lines end with LF.
 - A failed save is reported on standard error, with PATH and the reason. For the original book, the program then exits with 2. For a scenario it carries on, and quitting exits with 3 unless a later scenario has been saved.

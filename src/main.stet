@@ -15,8 +15,9 @@ import ./saving { Destination, save_book }
 import ./session { NoEditor, explore }
 import ./terms { Percent, Terms }
 
-// The program changes no file but the editor's temporary one and the saved book.
-claim never uses files except [files.read, user.any_editor, io.save_with]
+// The program changes no file but the editor's temporary one and the saved book. A table that it
+// keeps goes in a new file, so that can't replace another.
+claim never uses files except [files.read, user.any_editor, io.save_with, io.save_new_private]
 
 // It only saves to the file that --save names, and only once it has found that this isn't the file
 // of orders.

@@ -610,9 +610,9 @@ test "the editor stays on the terminal when the reports are redirected" with sce
   })
 }
 
-test "a reader that goes away ends the tool quietly" with scenarios {
+test "a reader that goes away during the original report ends the tool quietly" with scenarios {
   with_tool(() => {
-    process = start_command("orders.csv ACME -r 10 --no-edit")
+    process = start_command("EDITOR=vi orders.csv ACME -r 10 {each("--no-edit", "")}")
     process.close_output()
     expect process.wait_for_exit(1m) == 141 and process.stderr() == ""
   })
@@ -637,7 +637,7 @@ fn lose_reader(command: Str, round: Int = 0, answers: Str = "") -> HostProcess {
 // The path in the last message, if that says where a table is.
 fn kept_path(process: HostProcess) -> Text? {
   messages = process.stderr()
-  copy try messages.trim_end().cut_text("pivotal: what you saved is in ").1
+  copy try (try messages.lines().last()).strip_prefix("pivotal: what you saved is in ")
 }
 
 test "a table is kept if its report can't be written" with scenarios {
@@ -649,6 +649,39 @@ test "a table is kept if its report can't be written" with scenarios {
     expect process.wait_for_exit(1m) == 141
     expect kept_path(process) is some(path) and read_file(path) == table
   })
+}
+
+test "a table that can't be kept is mentioned, and the exit code is the same" with scenarios {
+  scenarios.run(main, autostart: false, other_programs: idle_editor, () => {
+    write_file("orders.csv", example)
+    process = lose_reader("EDITOR=vi orders.csv ACME -r 10")
+    scenarios.set_disk_fault(:full)
+    expect process.wait_for_exit(1m) == 141 and kept_path(process) is none
+    expect process.stderr().contains("pivotal: what you saved couldn't be kept: ")
+  })
+}
+
+test "two runs that lose their readers together each keep their own table" with scenarios {
+  scenarios.run(main, autostart: false, other_programs: idle_editor, () => {
+    write_file("orders.csv", example)
+    runs = [("ACME", "-r 10"), ("BOLT", "-r 0.42 --tick 0.0001")]
+    processes =
+      runs.map(((symbol, terms)) => start_command("EDITOR=vi orders.csv {symbol} {terms}"))
+    scenarios.wait(30s)
+    for process in processes { process.close_output() }
+    for process in processes { expect process.wait_for_exit(1m) == 141 }
+    for at, process in processes {
+      expect kept_path(process) is some(path)
+        and read_file(path) is some(table)
+        and table.starts_with("# {runs[at].0}: ")
+    }
+  })
+}
+
+// Takes a minute, and changes nothing.
+fn idle_editor(_name: Str) -> u8 {
+  _ = tasks.sleep(1m)
+  0
 }
 
 const day_file: Str = """

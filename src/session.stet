@@ -4,6 +4,7 @@ import io
 import system
 import terminal
 import user
+import uuid
 import ./auctions { Auction }
 import ./comparison { History }
 import ./entries { Mistakes }
@@ -64,7 +65,10 @@ pub fn explore(take original: Auction, stock: Stock, destination: Destination?) 
     has_results = scenario is not none
     if take scenario is some(auction) {
       is_unsaved = not save_book(destination, auction.orders, stock)
-      io.write_stdout("\n{history.add(auction)}")
+      io.write_stdout("\n{history.add(auction)}") catch e {
+        keep_table(table)
+        fail e
+      }
     }
 
     match ask_what_next() {
@@ -95,11 +99,26 @@ fn edit_table(edit table: Text) -> Bool {
     :failed(status) => Log.line("pivotal: the editor {ending(status)}, so nothing was recomputed")
     :draft_left(draft, status) => {
       Log.line("pivotal: the editor {ending(status)}, so nothing was recomputed")
-      Log.line("pivotal: what you saved is in {system.unquoted_line(draft.display())}")
+      tell_where_kept(draft)
     }
   }
 
   false
+}
+
+// The session is about to end, and the editor's file has already been removed.
+fn keep_table(table: Str) {
+  Log.line("pivotal: the scenario's report couldn't be written")
+  path: Path = "{io.temp_folder()}/pivotal-{uuid.v4(Random.bytes(16))}.txt"
+  io.save_new_private(path, table) catch e {
+    return Log.line("pivotal: what you saved couldn't be kept: {e}")
+  }
+
+  tell_where_kept(path)
+}
+
+fn tell_where_kept(path: Path) {
+  Log.line("pivotal: what you saved is in {system.unquoted_line(path.display())}")
 }
 
 // The editor draws on the terminal, if there is one, even when the reports go to a file or a pipe.
