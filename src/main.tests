@@ -978,6 +978,74 @@ test "whenever the reader goes, the table that loses its report is kept, and no 
   })
 }
 
+// Draws as drawing_editor does, and a second later plays a round as replacing_editor does.
+fn visible_editor(name: Str) -> u8 {
+  _ = drawing_editor(name)
+  _ = tasks.sleep(1s)
+  replacing_editor(name)
+}
+
+// Once this report has been written, a reader such as tee has the terminal to itself for a while.
+// What comes next is there within half a second.
+fn expect_pause(process: HostProcess, report_name: Str, next: Str, count: Int) {
+  for _ in 0..200 {
+    if process.stdout().contains("== {report_name} ==") { break }
+    scenarios.wait(10ms)
+  }
+
+  expect process.stdout().contains("== {report_name} ==")
+  shown = process.terminal_output()
+  scenarios.wait(350ms)
+  expect process.terminal_output() == shown and shown.count(next) == count - 1
+  scenarios.wait(140ms)
+  expect process.terminal_output().count(next) == count
+}
+
+test "nothing overtakes a piped report on its way to the terminal" (drawn: Drawn, rounds: Rounds)
+    with scenarios {
+  market = Market { tick: :cent, lot: :single, setup: Setup { reference: 5 } }
+  original = book_of(drawn) + [buy("b", 2, 7), sell("s", 2, 3)]
+  scenarios.run(main, autostart: false, other_programs: visible_editor, () => {
+    write_file("orders.csv", market.saved_book(original))
+    expected = prepare_rounds(market, original, rounds)
+    command = "EDITOR=vi orders.csv X {options_for(market)}"
+    process = start_command(command, has_piped_output: true, has_terminal: true)
+    expect_pause(process, "Original book", "the editor's screen", 1)
+
+    var reported = 0
+    for at, answer in answers_for(rounds).lines() {
+      if rounds[at].ending == :saved {
+        reported += 1
+        expect_pause(process, "Scenario {reported}", "[E]dit again", at + 1)
+      } else {
+        scenarios.wait(2s)
+      }
+
+      process.type_text("{answer}\r")
+    }
+
+    expect process.wait_for_exit(100ms) is not none
+    expect plain_lines(process.stdout()) == expected
+  })
+}
+
+test "there's no pause with --no-edit, without a terminal, or if reports go straight to it"
+    with scenarios {
+  scenarios.run(main, autostart: false, other_programs: drawing_editor, () => {
+    write_file("orders.csv", example)
+    (option, has_piped_output, has_terminal) =
+      each(("--no-edit", true, true), ("", true, false), ("", false, true))
+    command = "EDITOR=vi orders.csv ACME -r 10 {option}"
+    process = start_command(
+      command,
+      piped_input: "e\nq\n",
+      has_piped_output: has_piped_output,
+      has_terminal: has_terminal,
+    )
+    expect process.wait_for_exit(200ms) == 0
+  })
+}
+
 // Plays a round as replacing_editor does. It also keeps the saved book that it finds in round N as
 // "found-N", and moves the book's folder away for that round if there's a file "away-N".
 fn meddling_editor(_name: Str) -> u8 {
