@@ -50,6 +50,7 @@
 - A scenario is compared with the last one that gave results, or with the original at first and after a reset.
 - At the prompt, Enter edits again and the end of the input quits. Nothing is kept after quitting, except the book that `--save` wrote.
 - The editor draws on the terminal, if there is one, even when the reports go to a file or a pipe.
+- A session waits 0.4 seconds after each report, if standard output isn't a terminal but standard input or standard error is. `--no-edit` never waits.
 - Reports go to standard output, and the prompt and errors to standard error. A closed output pipe ends the program with 141, quietly if that's during the original report.
 - If a scenario's report can't be written, for any reason and even with `--save`, its table is kept in a new file in the temporary folder, which only its owner can read. Standard error gives the path, or says why it couldn't be kept. The exit code is the same either way.
 - `--save PATH` writes the book of each report before that report is printed, even one with no price. It replaces the file at PATH whole or not at all, and creates no folder. A wrong option, a bad file, a table with mistakes, a failed editor and a reset write nothing.

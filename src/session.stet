@@ -2,6 +2,7 @@
 import exec
 import io
 import system
+import tasks
 import terminal
 import user
 import uuid
@@ -53,9 +54,12 @@ pub fn explore(take original: Auction, stock: Stock, destination: Destination?) 
     after io.write_stdout(_) failed _ { Log.line called }
   }
 
+  // Every report gives its reader time to catch up.
+  claim never uses Stdout except [print_report]
+
   original_table = write_table(original, stock)
   var history = History.new(original, stock)
-  io.write_stdout(history.original_report())
+  print_report(history.original_report())
 
   // This is the text as it was last saved, so the analyst's comments and mistakes are still there.
   var table = copy original_table
@@ -65,7 +69,7 @@ pub fn explore(take original: Auction, stock: Stock, destination: Destination?) 
     has_results = scenario is not none
     if take scenario is some(auction) {
       is_unsaved = not save_book(destination, auction.orders, stock)
-      io.write_stdout("\n{history.add(auction)}") catch e {
+      print_report("\n{history.add(auction)}") catch e {
         keep_table(table)
         fail e
       }
@@ -81,6 +85,17 @@ pub fn explore(take original: Auction, stock: Stock, destination: Destination?) 
       :quit => return if has_results { :finished } else { :no_results }
     }
   }
+}
+
+// A write ends once the pipe has taken the text, so a reader may still have a pipeful to show.
+const time_for_reader = 400ms
+
+// A reader such as tee shares the terminal with the editor and the prompt, which mustn't overtake
+// it. Nothing says when it has finished, so it gets a fixed time.
+fn print_report(report: Str) {
+  io.write_stdout(report)
+  is_at_terminal = Terminal.is_terminal(:input) or Terminal.is_terminal(:error)
+  if is_at_terminal and not Terminal.is_terminal(:output) { _ = tasks.sleep(time_for_reader) }
 }
 
 // Returns false, and leaves the table as it was, if the editor didn't end normally.
