@@ -49,9 +49,14 @@ pub fn explore(take original: Auction, stock: Stock, destination: Destination?) 
     }
   }
 
-  // If a scenario's report can't be written, the session doesn't end without a word.
+  // If a scenario's report can't be written, the session doesn't end without a word. It first tries
+  // to keep the table that was just saved.
   claim if History.add called {
-    after io.write_stdout(_) failed _ { Log.line called }
+    after io.write_stdout(_) failed _ { Log.line called and keep_table called }
+  }
+
+  claim before keep_table(kept) {
+    last user.any_editor(_, _, _) returned :saved(saved) and kept == saved
   }
 
   // Every report gives its reader time to catch up.
@@ -123,6 +128,14 @@ fn edit_table(edit table: Text) -> Bool {
 
 // The session is about to end, and the editor's file has already been removed.
 fn keep_table(table: Str) {
+  claim io.save_new_private called
+  claim before io.save_new_private(_, contents, _) { contents == table.bytes }
+
+  // The analyst is told of the file exactly when it was written, and otherwise gets a message.
+  claim after io.save_new_private(path, _, _) returned _ { tell_where_kept(path) called }
+  claim before tell_where_kept(path) { io.save_new_private(path) returned _ }
+  claim after io.save_new_private(_, _, _) failed _ { Log.line called }
+
   Log.line("pivotal: the scenario's report couldn't be written")
   path: Path = "{io.temp_folder()}/pivotal-{uuid.v4(Random.bytes(16))}.txt"
   io.save_new_private(path, table) catch e {
@@ -133,6 +146,8 @@ fn keep_table(table: Str) {
 }
 
 fn tell_where_kept(path: Path) {
+  claim Log.line called
+
   Log.line("pivotal: what you saved is in {system.unquoted_line(path.display())}")
 }
 
