@@ -18,5 +18,7 @@ pub fn is_invisible(char: Char) -> Bool {
 
 // Returns whether the text has anything that an editor may show as the end of a line.
 pub fn has_line_break(text: Str) -> Bool {
+  claim if text.bytes.has('\n') or text.bytes.has('\r') { result }
+
   text.chars.any(char => char is '\n'..='\r' | '\u{85}' | '\u{2028}' | '\u{2029}')
 }

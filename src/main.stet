@@ -8,7 +8,7 @@ import user
 import ./auctions { Auction }
 import ./entries { Mistakes }
 import ./notation { Amount, Tick, amount_text, largest_limit, to_ticks }
-import ./order_file { file_lists, read_book }
+import ./order_file { file_lists, is_plain_table, read_book }
 import ./orders { Order }
 import ./report { Stock, Symbol, report }
 import ./saving { Destination, save_book }
@@ -42,7 +42,9 @@ claim before run(original, stock, destination, _) {
       and original.terms == stock.terms
       and (destination is none) == (options.save is none)
       and any io.read_text(path, _) returned text {
-        path == options.file.path() and file_lists(text, stock.symbol, stock.tick, original.orders)
+        path == options.file.path()
+          and is_plain_table(text)
+          and file_lists(text, stock.symbol, stock.tick, original.orders)
       }
   }
 }

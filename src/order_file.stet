@@ -49,11 +49,41 @@ spec fn under(header: [List<u8>], row: [List<u8>], column: Str) -> Str? {
   text.trim()
 }
 
+// No cell anywhere in the file could hide a row, and no later header changes the columns.
+pub spec fn is_plain_table(text: Str) -> Bool {
+  rows = csv.table_of(csv.without_bom(text, true), ',')
+  rows.size > 0
+    and hides_no_row(rows[0], rows[0])
+    and every row in rows[1..] { hides_no_row(rows[0], row) and keeps_columns(rows[0], row) }
+}
+
+spec fn hides_no_row(header: [List<u8>], row: [List<u8>]) -> Bool {
+  every cell in row {
+    if cell.has('\n') or cell.has('\r') { cell.count(byte => byte == ',') < header.size - 1 }
+  }
+}
+
+spec fn keeps_columns(header: [List<u8>], row: [List<u8>]) -> Bool {
+  is_order = under(header, row, "side") is some(side)
+    and side.lower_ascii() is "buy" | "sell"
+    and under(header, row, "time") is some(time)
+    and parse_time(time) is not none
+  is_order
+    or columns.count(column => row.any(cell => spells(cell, column))) < 3
+    or every column in columns {
+      under(header, row, column) is some(cell) and is_heading(cell, column)
+    }
+}
+
+spec fn spells(cell: [u8], column: Str) -> Bool {
+  cell.size <= Size.max_items() and cell.utf8() is some(text) and is_heading(text, column)
+}
+
 // Returns the symbol's orders, in the file's order. The rows of other symbols only have to be valid
 // CSV, since they may have another tick.
 pub fn read_book(text: Str, symbol: Str, tick: Tick) -> List<Order> {
   claim if succeeds {
-    file_lists(text, symbol, tick, result) and is_valid_book(result)
+    file_lists(text, symbol, tick, result) and is_valid_book(result) and is_plain_table(text)
   }
 
   var collector = Collector.new(tick)
@@ -67,7 +97,7 @@ pub fn read_book(text: Str, symbol: Str, tick: Tick) -> List<Order> {
 fn collect_rows(edit collector: Collector, text: Str, symbol: Str) {
   proved require collector.orders.is_empty()
   claim if succeeds and collector.mistakes.is_empty() {
-    file_lists(text, symbol, old collector.tick, collector.orders)
+    file_lists(text, symbol, old collector.tick, collector.orders) and is_plain_table(text)
   }
 
   // A named reader would refuse extra columns that share a name.
@@ -95,6 +125,7 @@ fn collect_rows(edit collector: Collector, text: Str, symbol: Str) {
   spec rows = csv.table_of(csv.without_bom(text, true), ',')
   prove names.size == rows[0].size
   prove every at, name in names { name == rows[0][at].trim().lower_ascii() }
+  proof hiding_is_checked(rows[0], rows[0], reader.row)
   symbol_as_seen = as_seen(symbol)
   spec var done = 1
   while reader.next() {
@@ -103,6 +134,10 @@ fn collect_rows(edit collector: Collector, text: Str, symbol: Str) {
     invariant 1 <= done <= rows.size and rows[done..] == csv.table_of(reader.remaining(), ',')
     invariant if collector.mistakes.is_empty() {
       rows_list(rows[0], rows[1..done], symbol, collector.tick, collector.orders)
+    }
+
+    invariant if collector.mistakes.is_empty() {
+      every row in rows[1..done] { hides_no_row(rows[0], row) and keeps_columns(rows[0], row) }
     }
 
     row = Row { names, cells: reader.row }
@@ -126,8 +161,10 @@ fn collect_rows(edit collector: Collector, text: Str, symbol: Str) {
       }
     }
 
-    spec done += 1
     if row.is_changed_header() { return collector.reject(reader.line, changed_header) }
+    proof hiding_is_checked(rows[0], rows[done], row.cells)
+    proof heading_is_checked(rows[0], rows[done], row)
+    spec done += 1
 
     if symbol_mistake(row.cell("symbol"), symbol, symbol_as_seen) is some(message) {
       collector.reject(reader.line, message)
@@ -154,6 +191,11 @@ fn could_hide_row(cells: [Text], commas_per_row: Int) -> Bool {
   )
 }
 
+proof fn hiding_is_checked(header: [List<u8>], row: [List<u8>], cells: [Text]) {
+  require has_cells(row, cells), 0 < header.size <= Size.max_items(), cells.size <= Size.max_items()
+  claim could_hide_row(cells, header.size - 1) or hides_no_row(header, row)
+}
+
 fn hiding_cell(commas_per_row: Int) -> Text {
   found = "a cell holds a line break and {commas_per_row} or more commas"
   "{found}, so it could hide a row. Look for a stray \""
@@ -168,27 +210,41 @@ fn Row.cell(self, column: Str) -> Str {
 
 // Files that were joined each bring a header, and all their rows are read by the first one.
 fn Row.is_changed_header(self) -> Bool {
-  // This is quick, and rules out nearly every row.
-  if @cells.count(is_any_heading) < min_headings { return false }
-  columns.count(column => @cells.any(text => is_heading(text, column))) >= min_headings
+  not @has_side_and_time()
+    and columns.count(column => @has_heading(column)) >= min_headings
     and not columns.all(column => is_heading(@cell(column), column))
-    and not @has_side_and_time()
 }
+
+proof fn heading_is_checked(header: [List<u8>], cells: [List<u8>], row: Row) {
+  require has_cells(cells, row.cells), row.names.size == row.cells.size
+  require every column in columns {
+    row.names.has(column) and under(header, cells, column) == row.cell(column)
+  }
+
+  claim if row.is_changed_header() returns false { keeps_columns(header, cells) }
+
+  prove every column in columns {
+    cells.any(cell => spells(cell, column)) == row.has_heading(column)
+  }
+
+  prove columns.count(column => cells.any(cell => spells(cell, column)))
+    == columns.count(column => row.has_heading(column))
+  prove if row.has_side_and_time() { keeps_columns(header, cells) }
+  prove if columns.all(column => is_heading(row.cell(column), column)) {
+    keeps_columns(header, cells)
+  }
+}
+
+fn Row.has_heading(self, column: Str) -> Bool { @cells.any(text => is_heading(text, column)) }
 
 // Such a row is an order, even if its extra cells happen to spell headings.
 fn Row.has_side_and_time(self) -> Bool {
   Side.from_name(@cell("side").lower_ascii()) is not none and parse_time(@cell("time")) is not none
 }
 
-fn is_heading(text: Str, column: Str) -> Bool { bare(text).equals_no_case_ascii(column) }
-
-fn is_any_heading(text: Str) -> Bool {
-  name = bare(text)
-  columns.any(column => name.equals_no_case_ascii(column))
+fn is_heading(text: Str, column: Str) -> Bool {
+  text.trim_prefix("\u{feff}").trim().equals_no_case_ascii(column)
 }
-
-// A joined file brings its byte-order mark with it.
-fn bare(text: Str) -> Str { text.trim_prefix("\u{feff}").trim() }
 
 // A row is only left out if the analyst can see that it's another stock's.
 fn symbol_mistake(found: Str, wanted: Str, wanted_as_seen: Str) -> Text? {
