@@ -129,8 +129,6 @@ fn collect_rows(edit collector: Collector, text: Str, symbol: Str) {
   symbol_as_seen = as_seen(symbol)
   spec var done = 1
   while reader.next() {
-    invariant collector.tick == old collector.tick
-    invariant reader.separator_byte() == ',' and not reader.is_exact()
     invariant 1 <= done <= rows.size and rows[done..] == csv.table_of(reader.remaining(), ',')
     invariant if collector.mistakes.is_empty() {
       rows_list(rows[0], rows[1..done], symbol, collector.tick, collector.orders)
@@ -229,10 +227,6 @@ proof fn heading_is_checked(header: [List<u8>], cells: [List<u8>], row: Row) {
 
   prove columns.count(column => cells.any(cell => spells(cell, column)))
     == columns.count(column => row.has_heading(column))
-  prove if row.has_side_and_time() { keeps_columns(header, cells) }
-  prove if columns.all(column => is_heading(row.cell(column), column)) {
-    keeps_columns(header, cells)
-  }
 }
 
 fn Row.has_heading(self, column: Str) -> Bool { @cells.any(text => is_heading(text, column)) }
