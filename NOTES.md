@@ -1,7 +1,7 @@
 # Notes
 
 ## Open questions about the spec
-- May `--save` name the file of orders itself? The ticket says that a file at PATH is replaced, but rule 7 says that the file of orders is never changed, and saving over it would lose its other symbols and columns. Rule 7 wins, so that's refused. It means that a saved book that's opened again has to be saved under another name.
+- Is it enough that a kept table is exact only if it was saved as UTF-8? The ticket says "exactly as I saved it", but `user.any_editor` has replaced any other bytes, and removed the editor's file, before the report is written. That can only affect a comment, since such bytes in an order give no report. To keep them, the program would have to run the editor itself.
 
 ## Rules that must always hold
 1. The opening price is never outside the collar. Of the allowed prices, it's the one that executes the most shares. Ties go to the smallest imbalance, and then to the price nearest the reference.
@@ -38,6 +38,8 @@
 - Symbols and ids are case-sensitive. Sides and column names aren't.
 - The book comes from a CSV file, and the reference price from an option. The CSV's columns may be in any order, extra ones are ignored, and cells are trimmed. None of the six may appear twice. Other symbols' rows only have to be valid CSV and name a symbol.
 - The header may come again, as in files that were joined. A later row counts as a header if it has at least three different ones of the six headings, unless it has a valid side and time. It's a mistake unless all six are where the first header has them, and nothing below it is then read.
+- A later header that has both a byte-order mark and quoted headings is refused, as invalid CSV.
+- The file's last line needn't end, so one that's cut short in its last cell can be accepted.
 - A cell is a mistake if it holds a line break and at least as many commas as separate the header's columns, since it could hide a row. That goes for the header too, and for every column and symbol. Any kind of line break counts, as in the table.
 - A symbol with no orders in the file is an error. An emptied table is a scenario with no price.
 - The original book's report is printed before the editor first opens.
@@ -47,7 +49,8 @@
 - The editor has to save UTF-8. Other bytes become U+FFFD, so they're a mistake in an order, and a comment loses its accented letters when the table reopens, or is kept after a lost report.
 - A table that comes back untouched is a scenario with no changes, and gets no warning. What an editor saves after it has returned is never read.
 - If the editor exits with an error, that edit isn't used. If it had saved a change, the file is kept and its path is printed.
-- A scenario is compared with the last one that gave results, or with the original at first and after a reset.
+- If the terminal is closed or the program is killed during an edit, the editor's file stays in the temporary folder, unmentioned.
+- A scenario is compared with the last one that gave results, or with the original at first and after a reset. A change in an order's "price without it" alone isn't listed.
 - At the prompt, Enter edits again and the end of the input quits. Nothing is kept after quitting, except the book that `--save` wrote.
 - The editor draws on the terminal, if there is one, even when the reports go to a file or a pipe.
 - A session waits 0.4 seconds after each report, if standard output isn't a terminal but standard input or standard error is. `--no-edit` never waits.
@@ -56,5 +59,6 @@
 - `--save PATH` writes the book of each report before that report is printed, even one with no price. It replaces the file at PATH whole or not at all, and creates no folder. A wrong option, a bad file, a table with mistakes, a failed editor and a reset write nothing.
 - A saved book has the header `symbol,id,side,shares,limit,time`, and then a row for each order in the table's order. Sides, limits and times are as in the report, shares have no commas, cells are quoted as CSV requires, and lines end with LF.
 - A failed save is reported on standard error, with PATH and the reason. For the original book, the program then exits with 2. For a scenario it carries on, and quitting exits with 3 unless a later scenario has been saved.
-- A save fails if PATH leads to the file of orders, by any spelling or link. That's checked before each save.
-- If PATH is a link, the file that it leads to is replaced, but a link in the temporary folder can't lead out of it. A pipe or a device, such as /dev/stdout, can't be saved to, though /dev/null can.
+- A save fails if PATH leads to the file of orders, by any spelling or link. That's checked before each save. If the orders came through a pipe, there's no such file to check.
+- A save gives no warning if PATH is also where the reports go, or is read-only and the user is root. An id such as `=1+1` is saved as it is.
+- If PATH is a link, the file that it leads to is replaced, but a link in the temporary folder can't lead out of it, and nor can one that's given as the file of orders or as TMPDIR. A pipe or a device, such as /dev/stdout, can't be saved to, though /dev/null can.

@@ -1,4 +1,5 @@
 # Reviews
+The owner has answered both of these. The two bugs, the joined header, the ditto marks and the lost edit were fixed, and the other questions are settled as the program behaves.
 
 ## 2027-01-07, of a3ad4c8
 **No bug found.**
