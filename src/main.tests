@@ -578,7 +578,14 @@ test "an editor that fails changes nothing, and its draft is kept" with scenario
 
     draft = outcome.stderr.lines()[1].trim_prefix("pivotal: what you saved is in ")
     expect read_file(draft) is some(text) and text.contains("#S2")
-    expect explore_acme(["S2>S2>fail"]).exit_code == 1
+  })
+}
+
+test "an editor that fails without changing the table leaves no draft" with scenarios {
+  with_tool(() => {
+    outcome = explore_acme(["S2>S2>fail"])
+    expect outcome.stderr.starts_with("pivotal: the editor exited with code 1, so nothing was")
+    expect outcome.exit_code == 1 and not outcome.stderr.contains("what you saved")
   })
 }
 
@@ -972,9 +979,17 @@ test "whenever the reader goes, the table that loses its report is kept, and no 
       none => expect exit_code == 1
     }
 
-    drafts = process.stderr().count("what you saved is in ")
-    failures = process.stderr().count("the editor exited with code 1")
-    expect drafts == failures + Int(exit_code == 141)
+    // A failed editor leaves a draft too, but only if it saved a change.
+    var failures = 0, drafts = 0
+    for at, round in rounds {
+      shown = read_file("shown-{at}") else break
+      if round.ending != :editor_failed { continue }
+      failures += 1
+      if read_file("save-{at}") != shown { drafts += 1 }
+    }
+
+    expect process.stderr().count("the editor exited with code 1") == failures
+    expect process.stderr().count("what you saved is in ") == drafts + Int(exit_code == 141)
   })
 }
 
