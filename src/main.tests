@@ -1,14 +1,16 @@
 // These tests run the real main on a simulated machine.
 import file_details
 import io
-import system
-import tasks
 import server/scenarios {
   CommandResult, HostProcess, check_all_or_nothing, check_concurrent, read_file, run_command,
   start_command, write_file,
 }
-import ./samples { Setup, SmallCollar, SmallOrder, SmallPrice, book_of, buy, sell }
-import ./transcript { Lot, Market, TickSize, plain_lines }
+import ./end_to_end/fake_editor {
+  Turn, book_found, book_path, editor_screen, restore_book_folder, run_fake_editor, script_editor,
+  table_shown, times_opened,
+}
+import ./end_to_end/drawn_sessions { DrawnBook, DrawnOptions, Round, Rounds, Row, Session }
+import ./transcript { plain_lines }
 
 const example: [u8] = embed "../examples/orders.csv"
 
@@ -17,34 +19,16 @@ fn with_tool(scene: fn()) {
     main,
     autostart: false,
     files: [("orders.csv", example)],
-    other_programs: fake_editor,
+    other_programs: run_fake_editor,
     scene,
   )
 }
 
-// Stands in for the shell that runs the editor. Each call makes the next change that's listed in
-// the file "edits", where a line is OLD>NEW, with >fail after it if the editor is to fail.
-fn fake_editor(_name: Str) -> u8 {
-  play_next_edit() catch e { panic("the fake editor failed: {e}") }
-}
-
-fn play_next_edit() -> u8 {
-  edits = io.read_text("edits")
-  (next, rest) = edits.cut('\n')
-  io.save("edits", rest else "")
-  parts = next.split('>').list()
-  file: Path = "{Env.get("APP_FILE") else panic("user.any_editor names the file here")}"
-  table = io.read_text(file)
-  expect table.contains(parts[0])
-  io.save(file, table.replace(parts[0], parts[1]))
-  if parts.size == 2 { 0 } else { 1 }
-}
-
-// Explores ACME's book, with these edits in the editor and these answers at the prompt.
-fn explore_acme(edits: [Str], answers: Str = "") -> CommandResult {
-  write_file("edits", edits.join("\n"))
+// Explores ACME's book, with these turns in the editor and these answers at the prompt.
+fn explore_acme(turns: [Turn], answers: Str = "") -> CommandResult {
+  script_editor(turns)
   outcome = run_command("EDITOR=vi orders.csv ACME -r 10", input: answers)
-  expect read_file("edits") == ""
+  expect times_opened() == turns.size
   expect read_file("orders.csv") == example.utf8_lossy()
   outcome
 }
@@ -343,9 +327,8 @@ test "every wrong row of the file is reported" with scenarios {
 // Expects the file to be refused, with nothing saved and no editor opened. Returns the messages.
 fn refusal_of_file(name: Str, lines: [Str]) -> Text {
   write_file(name, "{lines.join("\n")}\n")
-  write_file("edits", "A>A")
   messages = refusal("EDITOR=vi {name} A -r 10 --save book.csv {each("--no-edit", "")}")
-  expect read_file("book.csv") is none and read_file("edits") == "A>A"
+  expect read_file("book.csv") is none and times_opened() == 0
   messages
 }
 
@@ -475,7 +458,10 @@ test "a symbol can't bring an order of its own into the table" with scenarios {
 
 test "each edit builds on the last, until a reset" with scenarios {
   with_tool(() => {
-    outcome = explore_acme(["S1 >#S1 ", "S3 >#S3 ", "10.05>10.01"], answers: "\nwhat\nR\nq\n")
+    outcome = explore_acme(
+      [[:replace("S1 ", "#S1 ")], [:replace("S3 ", "#S3 ")], [:replace("10.05", "10.01")]],
+      answers: "\nwhat\nR\nq\n",
+    )
     expect outcome.exit_code == 0
     expect outcome.stdout.starts_with("== Original book ==\n{acme_report}\n== Scenario 1 ==\n")
     expect prices_in(outcome) == "10.02 10.03 10.04 10.02"
@@ -486,14 +472,14 @@ test "each edit builds on the last, until a reset" with scenarios {
 
 test "an added order takes part, and the end of the input quits" with scenarios {
   with_tool(() => {
-    outcome = explore_acme(["# id>NEW buy 5000 10.10 09:29 #"])
+    outcome = explore_acme([[:replace("# id", "NEW buy 5000 10.10 09:29 #")]])
     expect outcome.exit_code == 0 and prices_in(outcome) == "10.02 10.06"
   })
 }
 
 test "every scenario keeps to the collar" with scenarios {
   with_tool(() => {
-    write_file("edits", "# id>NEW buy 5000 MKT 09:29 #\n10.04>10.03")
+    script_editor([[:replace("# id", "NEW buy 5000 MKT 09:29 #")], [:replace("10.04", "10.03")]])
     outcome = run_command("EDITOR=vi orders.csv ACME -r 10 --collar 0.1", input: "r\n")
     expect outcome.exit_code == 0 and prices_in(outcome) == "10.01 10.01 10.01"
     expect outcome.stdout.count("\nCollar: 9.99 to 10.01. Without it, the price would be ") == 3
@@ -503,7 +489,7 @@ test "every scenario keeps to the collar" with scenarios {
 test "a scenario's last tie goes to the stock's reference price, in its own ticks" with scenarios {
   with_tool(() => {
     // Every price from 0.4190 to 0.4213 ties, and the new limit isn't a whole number of cents.
-    write_file("edits", "0.4215>0.4213")
+    script_editor([[:replace("0.4215", "0.4213")]])
     outcome = run_command("EDITOR=vi orders.csv BOLT -r 0.4207 --tick 0.0001")
     expect outcome.exit_code == 0
     expect outcome.stdout.contains("== Scenario 1 ==\nBOLT opens at 0.4207 (reference 0.4207).\n")
@@ -513,20 +499,24 @@ test "a scenario's last tie goes to the stock's reference price, in its own tick
 
 test "a table with a mistake gives no results, and reopens as it was saved" with scenarios {
   with_tool(() => {
-    outcome = explore_acme(["9.98>9.9x", "9.9x>10.05"], answers: "e\n")
+    outcome =
+      explore_acme([[:replace("9.98", "9.9x")], [:replace("9.9x", "10.05")]], answers: "e\n")
     expect outcome.stderr.contains(
       "pivotal: line 8: the limit must be a price or market, not \"9.9x\"\n"
     )
     expect outcome.exit_code == 0 and prices_in(outcome) == "10.02 10.03"
 
-    abandoned = explore_acme(["9.98>9.9x"], answers: "q\n")
+    abandoned = explore_acme([[:replace("9.98", "9.9x")]], answers: "q\n")
     expect abandoned.exit_code == 1 and prices_in(abandoned) == "10.02"
   })
 }
 
 test "every wrong line of a table is reported, and no earlier success hides that" with scenarios {
   with_tool(() => {
-    outcome = explore_acme(["S1 >#S1 ", "10.00  09>10.001  09"], answers: "edit\n QUIT \ne\n")
+    outcome = explore_acme(
+      [[:replace("S1 ", "#S1 ")], [:replace("10.00  09", "10.001  09")]],
+      answers: "edit\n QUIT \ne\n",
+    )
     wrong = "the limit must be a positive multiple of the tick, 0.01, not \"10.001\""
     expect outcome.stderr.lines()
         .filter(line => line.contains("pivotal: line "))
@@ -538,24 +528,21 @@ test "every wrong line of a table is reported, and no earlier success hides that
 
 test "an emptied table is a scenario with no price, and a reset brings the book back"
     with scenarios {
-  scenarios.run(main, autostart: false, other_programs: replacing_editor, () => {
-    write_file("orders.csv", example)
-    write_file("save-0", "")
-    write_file("save-1", "# nothing here")
+  with_tool(() => {
+    script_editor([[:save("")], [:save("# nothing here")]])
     outcome = run_command("EDITOR=vi orders.csv ACME -r 10", input: "reset\n")
     expect outcome.exit_code == 0
     expect outcome.stdout.count("ACME has no opening price, since no shares can trade.\n") == 2
-    expect read_file("shown-1") is some(table) and table.contains("B5")
+    expect table_shown(1) is some(table) and table.contains("B5")
   })
 }
 
 test "an id that was saved as Latin-1, or with an invisible character, is a mistake"
     with scenarios {
-  scenarios.run(main, autostart: false, other_programs: replacing_editor, () => {
-    write_file("orders.csv", example)
+  with_tool(() => {
     latin_1_accent: List<u8> = [0xe9]
     ending = each(latin_1_accent, copy "\u{200b}".bytes)
-    write_file("save-0", concat(["B1 buy 5 10 09:00\nB1", ending, " sell 5 10 09:00\n"]))
+    script_editor([[:save_bytes(concat(["B1 buy 5 10 09:00\nB1", ending, " sell 5 10 09:00\n"]))]])
     outcome = run_command("EDITOR=vi orders.csv ACME -r 10")
     expect outcome.stderr.starts_with("pivotal: line 2: the id must be one printable word")
     expect outcome.exit_code == 1 and prices_in(outcome) == "10.02"
@@ -572,7 +559,10 @@ test "a temporary folder that can't be used gives no results" with scenarios {
 
 test "an editor that fails changes nothing, and its draft is kept" with scenarios {
   with_tool(() => {
-    outcome = explore_acme(["S2 >#S2 >fail", "S1 >#S1 "], answers: "e\n")
+    outcome = explore_acme(
+      [[:replace("S2 ", "#S2 "), :fail_at_exit], [:replace("S1 ", "#S1 ")]],
+      answers: "e\n",
+    )
     expect outcome.stderr.starts_with("pivotal: the editor exited with code 1, so nothing was")
     expect prices_in(outcome) == "10.02 10.03"
 
@@ -583,7 +573,7 @@ test "an editor that fails changes nothing, and its draft is kept" with scenario
 
 test "an editor that fails without changing the table leaves no draft" with scenarios {
   with_tool(() => {
-    outcome = explore_acme(["S2>S2>fail"])
+    outcome = explore_acme([[:replace("S2", "S2"), :fail_at_exit]])
     expect outcome.stderr.starts_with("pivotal: the editor exited with code 1, so nothing was")
     expect outcome.exit_code == 1 and not outcome.stderr.contains("what you saved")
   })
@@ -597,23 +587,17 @@ test "without an editor, it says how to name one" with scenarios {
   })
 }
 
-// Draws on its standard output, as vi does, and changes nothing.
-fn drawing_editor(_name: Str) -> u8 {
-  Console.print("the editor's screen")
-  0
-}
-
 test "the editor stays on the terminal when the reports are redirected" with scenarios {
-  scenarios.run(main, autostart: false, other_programs: drawing_editor, () => {
-    write_file("orders.csv", example)
+  with_tool(() => {
+    script_editor([[:draw], [:draw]])
     process =
       start_command("EDITOR=vi orders.csv ACME -r 10", has_piped_output: true, has_terminal: true)
     process.type_text("e\rq\r")
     expect process.wait_for_exit(1m) == 0
     expect process.stdout().starts_with("== Original book ==\n{acme_report}\n== Scenario 1 ==\n")
     expect process.stdout().contains("\n\n== Scenario 2 ==\n")
-    expect not process.stdout().contains("the editor's screen")
-    expect process.terminal_output().count("the editor's screen") == 2
+    expect not process.stdout().contains(editor_screen)
+    expect process.terminal_output().count(editor_screen) == 2
   })
 }
 
@@ -625,13 +609,8 @@ test "a reader that goes away during the original report ends the tool quietly" 
   })
 }
 
-// Plays a round as replacing_editor does, but takes a minute over it.
-fn slow_editor(name: Str) -> u8 {
-  _ = tasks.sleep(1m)
-  replacing_editor(name)
-}
-
-// Starts a session whose reader goes away during this round's edit, as tee does at a Ctrl-C.
+// Starts a session whose reader goes away during this round's edit, as tee does at a Ctrl-C. Each
+// edit has to take a minute.
 fn lose_reader(command: Str, round: Int = 0, answers: Str = "") -> HostProcess {
   process = start_command(command)
   process.type_text(answers)
@@ -648,10 +627,9 @@ fn kept_path(process: HostProcess) -> Text? {
 }
 
 test "a table is kept if its report can't be written" with scenarios {
-  scenarios.run(main, autostart: false, other_programs: slow_editor, () => {
-    write_file("orders.csv", example)
+  with_tool(() => {
     table = "# without S2\r\nB1   BUY 700 10.05 09:01:12  # café\n\nS1 sell 300 mkt 09:02:40"
-    write_file("save-0", table)
+    script_editor([[:wait(1m), :save(table)]])
     process = lose_reader("EDITOR=vi orders.csv ACME -r 10 {each("", "--save acme.csv")}")
     expect process.wait_for_exit(1m) == 141
     expect kept_path(process) is some(path) and read_file(path) == table
@@ -659,8 +637,8 @@ test "a table is kept if its report can't be written" with scenarios {
 }
 
 test "a table that can't be kept is mentioned, and the exit code is the same" with scenarios {
-  scenarios.run(main, autostart: false, other_programs: idle_editor, () => {
-    write_file("orders.csv", example)
+  with_tool(() => {
+    script_editor([[:wait(1m)]])
     process = lose_reader("EDITOR=vi orders.csv ACME -r 10")
     scenarios.set_disk_fault(:full)
     expect process.wait_for_exit(1m) == 141 and kept_path(process) is none
@@ -669,8 +647,8 @@ test "a table that can't be kept is mentioned, and the exit code is the same" wi
 }
 
 test "two runs that lose their readers together each keep their own table" with scenarios {
-  scenarios.run(main, autostart: false, other_programs: idle_editor, () => {
-    write_file("orders.csv", example)
+  with_tool(() => {
+    script_editor([[:wait(1m)], [:wait(1m)]])
     runs = [("ACME", "-r 10"), ("BOLT", "-r 0.42 --tick 0.0001")]
     processes =
       runs.map(((symbol, terms)) => start_command("EDITOR=vi orders.csv {symbol} {terms}"))
@@ -683,12 +661,6 @@ test "two runs that lose their readers together each keep their own table" with 
         and table.starts_with("# {runs[at].0}: ")
     }
   })
-}
-
-// Takes a minute, and changes nothing.
-fn idle_editor(_name: Str) -> u8 {
-  _ = tasks.sleep(1m)
-  0
 }
 
 const day_file: Str = """
@@ -797,13 +769,12 @@ test "a bad file of orders or a wrong option saves nothing" with scenarios {
 test "an original book that can't be saved stops before any report or editor" with scenarios {
   with_tool(() => {
     write_file("day.csv", day_file)
-    write_file("edits", "S1 >#S1 ")
     io.make_folders("folder")
     (path, reason) =
       each(("nowhere/acme.csv", "no such file or folder"), ("folder", "it's a folder"))
     expect refusal("EDITOR=vi day.csv ACME -r 10.00 {each("--no-edit", "")} --save {path}")
       == "pivotal: can't save the book to {path}: {reason}\n"
-    expect not io.exists("nowhere") and read_file("edits") == "S1 >#S1 "
+    expect not io.exists("nowhere") and times_opened() == 0
   })
 }
 
@@ -834,170 +805,71 @@ test "two runs that save to the same file leave one whole book" with scenarios {
   })
 }
 
-// Generated sessions. The books are small, so that most edits change the outcome.
-type Drawn = List<SmallOrder> where it.size <= 6
-type Row = Int where 0 <= it <= 7
-type Edit = delete(Row) | rewrite(Row, SmallOrder) | insert(Row, SmallOrder)
-type Ending = saved | saved_with_mistake | editor_failed
-data Round { change: Edit, ending: Ending, then_reset: Bool }
-type Rounds = List<Round> where 1 <= it.size <= 5
+test "a whole session prints what the model does" (
+  drawn: DrawnBook,
+  options: DrawnOptions,
+  rounds: Rounds,
+) with scenarios {
+  session = Session.new(drawn, rounds, options)
+  with_tool(() => {
+    session.set_up(_ => [])
+    outcome = run_command(session.command(), input: session.answers())
 
-fn edited(book: [Order], change: Edit, new_id: Str) -> List<Order> {
-  var orders = copy book
-  match change {
-    :delete(row) => if not book.is_empty() { _ = orders.remove(row % book.size) }
-    :rewrite(row, drawn) => if not book.is_empty() {
-      orders[row % book.size] = Order { ..book_of([drawn])[0], id: book[row % book.size].id }
-    }
-    :insert(row, drawn) =>
-      orders.insert(row % (book.size + 1), Order { ..book_of([drawn])[0], id: new_id })
-  }
-
-  orders
+    expect plain_lines(outcome.stdout) == session.transcript()
+    expect outcome.exit_code == session.exit_code()
+    expect read_file("orders.csv") == session.orders_file()
+    expect_tables_shown(session)
+  })
 }
 
-// Keeps the table that it's shown in round N as "shown-N", and saves "save-N" in its place.
-fn replacing_editor(_name: Str) -> u8 {
-  play_next_round() catch e { panic("the fake editor failed: {e}") }
-}
-
-fn play_next_round() -> u8 {
-  var round = 0
-  while io.exists("shown-{round}") { round += 1 }
-  file: Path = "{Env.get("APP_FILE") else panic("user.any_editor names the file here")}"
-  io.save("shown-{round}", io.read(file))
-  io.save(file, io.read("save-{round}"))
-  if io.exists("fail-{round}") { 1 } else { 0 }
-}
-
-// Writes the editor's files for these rounds. Returns the lines that the session should print.
-fn prepare_rounds(market: Market, original: [Order], rounds: [Round]) -> List<Text> {
-  var lines: List<Text> = ["== Original book =="]
-  lines += market.report(original)
-  var summaries: List<Text> = ["So far price volume imbalance pivotal"]
-  summaries.push(market.summary("Original book", original))
-
-  var in_table = copy original, compared = copy original, compared_name = "Original book"
-  for at, round in rounds {
-    book = edited(in_table, round.change, "new{at}")
-    rows = book.map(order => market.cells(order).join(" ")).join("\n")
-    write_file("save-{at}", if round.ending == :saved_with_mistake { "{rows}\noops" } else { rows })
-    if round.ending == :editor_failed { write_file("fail-{at}", "") } else { in_table = book }
-    if round.ending == :saved {
-      name = "Scenario {summaries.size - 1}"
-      summaries.push(market.summary(name, book))
-      lines.push("== {name} ==")
-      lines += market.report(book) + market.changes(compared_name, compared, book) + summaries
-      (compared, compared_name) = (book, name)
-    }
-
-    if round.then_reset {
-      (in_table, compared, compared_name) = (original, original, "Original book")
-    }
-  }
-
-  lines
-}
-
-fn expect_tables_shown(market: Market, original: [Order], rounds: [Round]) {
-  first = read_file("shown-0") else panic("the editor was never opened")
+fn expect_tables_shown(session: Session) {
+  first = table_shown(0) else panic("the editor was never opened")
   rows = plain_lines(first).filter(line => not line.starts_with("#"))
   expect rows.map(row => copy row.trim_suffix(" # pivotal in the original book"))
-    == original.map(order => market.cells(order).join(" "))
+    == session.original.map(order => session.stock.cells(order).join(" "))
 
-  var expected: Text? = first
-  for at, round in rounds {
-    expect read_file("shown-{at}") == expected
-    if round.ending != :editor_failed { expected = read_file("save-{at}") }
+  var expected = copy first
+  for at, round in session.rounds {
+    expect table_shown(at) == expected
+    if round.ending != :editor_failed { expected = round.table }
     if round.then_reset { expected = first }
   }
 }
 
-fn options_for(market: Market) -> Text {
-  var options = "-r {market.price_text(market.setup.reference)} --tick {market.price_text(1)}"
-  if market.setup.collar is some(percent) { options.add(" --collar {percent}") }
-  options
-}
-
-fn answers_for(rounds: [Round]) -> Text {
-  answers = rounds[..rounds.size - 1].map(round => if round.then_reset { "r\n" } else { "e\n" })
-  "{answers.join("")}q\n"
-}
-
-test "a whole session prints what the model does" (
-  drawn: Drawn,
-  tick: TickSize,
-  lot: Lot,
-  reference: SmallPrice,
-  collar: SmallCollar?,
-  rounds: Rounds,
-) with scenarios {
-  market = Market { tick, lot, setup: Setup { reference, collar } }
-  original = book_of(drawn) + [buy("b", 2, 7), sell("s", 2, 3)]
-  var file = "symbol,id,side,shares,limit,time\n"
-  for order in original {
-    for symbol in ["XX", "X", "x"] { file.add("{symbol},{market.cells(order).join(",")}\n") }
-  }
-
-  scenarios.run(main, autostart: false, other_programs: replacing_editor, () => {
-    write_file("orders.csv", file)
-    expected = prepare_rounds(market, original, rounds)
-    outcome =
-      run_command("EDITOR=vi orders.csv X {options_for(market)}", input: answers_for(rounds))
-
-    expect plain_lines(outcome.stdout) == expected
-    expect outcome.exit_code == if rounds[rounds.size - 1].ending == :saved { 0 } else { 1 }
-    expect read_file("orders.csv") == file
-    expect_tables_shown(market, original, rounds)
-  })
-}
-
 test "whenever the reader goes, the table that loses its report is kept, and no other" (
-  drawn: Drawn,
+  drawn: DrawnBook,
   rounds: Rounds,
   cut: Row,
   is_saving: Bool,
 ) with scenarios {
-  market = Market { tick: :cent, lot: :single, setup: Setup { reference: 5 } }
-  original = book_of(drawn) + [buy("b", 2, 7), sell("s", 2, 3)]
+  session = Session.new(drawn, rounds)
   cut_round = cut % rounds.size
-  scenarios.run(main, autostart: false, other_programs: slow_editor, () => {
-    write_file("orders.csv", market.saved_book(original))
-    _ = prepare_rounds(market, original, rounds)
+  with_tool(() => {
+    session.set_up(_ => [:wait(1m)])
     save = if is_saving { "--save book.csv" } else { "" }
-    command = "EDITOR=vi orders.csv X {options_for(market)} {save}"
-    process = lose_reader(command, cut_round, answers_for(rounds))
+    process = lose_reader("{session.command()} {save}", cut_round, session.answers())
     exit_code = process.wait_for_exit(1h)
 
     // A round that gives no results has no report to lose.
-    match rounds[cut_round..].find_where(round => round.ending == :saved) {
-      some(later) => {
+    match session.rounds[cut_round..].first_where(round => round.ending == :saved) {
+      some(lost) => {
         expect exit_code == 141
-        expect kept_path(process) is some(path)
-          and read_file(path) == read_file("save-{cut_round + later}")
+        expect kept_path(process) is some(path) and read_file(path) == lost.table
       }
       none => expect exit_code == 1
     }
 
     // A failed editor leaves a draft too, but only if it saved a change.
     var failures = 0, drafts = 0
-    for at, round in rounds {
-      shown = read_file("shown-{at}") else break
+    for at, round in session.rounds[..times_opened()] {
       if round.ending != :editor_failed { continue }
       failures += 1
-      if read_file("save-{at}") != shown { drafts += 1 }
+      if table_shown(at) != round.table { drafts += 1 }
     }
 
     expect process.stderr().count("the editor exited with code 1") == failures
     expect process.stderr().count("what you saved is in ") == drafts + Int(exit_code == 141)
   })
-}
-
-// Draws as drawing_editor does, and a second later plays a round as replacing_editor does.
-fn visible_editor(name: Str) -> u8 {
-  _ = drawing_editor(name)
-  _ = tasks.sleep(1s)
-  replacing_editor(name)
 }
 
 // Once this report has been written, a reader such as tee has the terminal to itself for a while.
@@ -1016,19 +888,18 @@ fn expect_pause(process: HostProcess, report_name: Str, next: Str, count: Int) {
   expect process.terminal_output().count(next) == count
 }
 
-test "nothing overtakes a piped report on its way to the terminal" (drawn: Drawn, rounds: Rounds)
-    with scenarios {
-  market = Market { tick: :cent, lot: :single, setup: Setup { reference: 5 } }
-  original = book_of(drawn) + [buy("b", 2, 7), sell("s", 2, 3)]
-  scenarios.run(main, autostart: false, other_programs: visible_editor, () => {
-    write_file("orders.csv", market.saved_book(original))
-    expected = prepare_rounds(market, original, rounds)
-    command = "EDITOR=vi orders.csv X {options_for(market)}"
-    process = start_command(command, has_piped_output: true, has_terminal: true)
-    expect_pause(process, "Original book", "the editor's screen", 1)
+test "nothing overtakes a piped report on its way to the terminal" (
+  drawn: DrawnBook,
+  rounds: Rounds,
+) with scenarios {
+  session = Session.new(drawn, rounds)
+  with_tool(() => {
+    session.set_up(_ => [:draw, :wait(1s)])
+    process = start_command(session.command(), has_piped_output: true, has_terminal: true)
+    expect_pause(process, "Original book", editor_screen, 1)
 
     var reported = 0
-    for at, answer in answers_for(rounds).lines() {
+    for at, answer in session.answers().lines() {
       if rounds[at].ending == :saved {
         reported += 1
         expect_pause(process, "Scenario {reported}", "[E]dit again", at + 1)
@@ -1040,14 +911,14 @@ test "nothing overtakes a piped report on its way to the terminal" (drawn: Drawn
     }
 
     expect process.wait_for_exit(100ms) is not none
-    expect plain_lines(process.stdout()) == expected
+    expect plain_lines(process.stdout()) == session.transcript()
   })
 }
 
 test "there's no pause with --no-edit, without a terminal, or if reports go straight to it"
     with scenarios {
-  scenarios.run(main, autostart: false, other_programs: drawing_editor, () => {
-    write_file("orders.csv", example)
+  with_tool(() => {
+    script_editor([[:draw], [:draw]])
     (option, has_piped_output, has_terminal) =
       each(("--no-edit", true, true), ("", true, false), ("", false, true))
     command = "EDITOR=vi orders.csv ACME -r 10 {option}"
@@ -1061,62 +932,36 @@ test "there's no pause with --no-edit, without a terminal, or if reports go stra
   })
 }
 
-// Plays a round as replacing_editor does. It also keeps the saved book that it finds in round N as
-// "found-N", and moves the book's folder away for that round if there's a file "away-N".
-fn meddling_editor(_name: Str) -> u8 {
-  meddle() catch e { panic("the fake editor failed: {e}") }
-}
-
-fn meddle() -> u8 {
-  var round = 0
-  while io.exists("found-{round}") { round += 1 }
-  bring_folder_back()
-  io.copy_file("out/book.csv", "found-{round}")
-  if io.exists("away-{round}") { io.rename("out", "away") }
-  play_next_round()
-}
-
-fn bring_folder_back() {
-  if io.exists("away") { io.rename("away", "out") }
-}
-
-fn with_meddling_editor(scene: fn()) {
-  scenarios.run(main, autostart: false, other_programs: meddling_editor, () => {
-    io.make_folders("out")
-    scene()
-  })
-}
-
-const saving_day: Str = "EDITOR=vi day.csv ACME -r 10 --save out/book.csv"
+const saving_day: Str = "EDITOR=vi day.csv ACME -r 10 --save {book_path}"
 const cannot_save: Str = "pivotal: can't save the book to out/book.csv: no such file or folder\n"
 
 test "a scenario with no price is saved, and an emptied table gives the header alone"
     with scenarios {
-  with_meddling_editor(() => {
+  with_tool(() => {
+    io.make_folders("out")
     write_file("day.csv", day_file)
-    write_file("save-0", "Z,9 BUY +1500 1e1 09:00 # a comment\nA buy 1 mkt 08:00")
-    write_file("save-1", "")
+    table = "Z,9 BUY +1500 1e1 09:00 # a comment\nA buy 1 mkt 08:00"
+    script_editor([[:copy_book, :save(table)], [:copy_book, :save("")]])
     expect run_command(saving_day, input: "e\n").exit_code == 0
 
     header = "symbol,id,side,shares,limit,time\n"
-    expect read_file("found-0") == day_book
-    expect read_file("found-1")
+    expect book_found(0) == day_book
+    expect book_found(1)
       == "{header}ACME,\"Z,9\",buy,1500,10.00,09:00:00\nACME,A,buy,1,market,08:00:00\n"
-    expect read_file("out/book.csv") == header
+    expect read_file(book_path) == header
   })
 }
 
 test "a scenario that can't be saved is still reported, and gives exit code 3" with scenarios {
-  with_meddling_editor(() => {
+  with_tool(() => {
+    io.make_folders("out")
     write_file("day.csv", day_file)
-    write_file("save-0", "")
-    write_file("away-0", "")
-    write_file("save-1", "oops")
+    script_editor([[:hide_book_folder, :save("")], [:save("oops")]])
     outcome = run_command(saving_day, input: each("q\n", "e\nq\n", "r\n"))
     expect outcome.exit_code == 3 and outcome.stderr.starts_with(cannot_save)
     expect outcome.stdout.contains("== Scenario 1 ==\nACME has no opening price")
-    bring_folder_back()
-    expect read_file("out/book.csv") == day_book
+    restore_book_folder()
+    expect read_file(book_path) == day_book
   })
 }
 
@@ -1129,22 +974,11 @@ test "a book is saved before its report is printed" with scenarios {
   })
 }
 
-// Puts a link to the file of orders where the book is saved.
-fn linking_editor(_name: Str) -> u8 {
-  {
-    io.remove("acme.csv")
-    file_details.make_symlink("orders.csv", "acme.csv")
-  } catch e {
-    panic("the fake editor failed: {e}")
-  }
-
-  0
-}
-
 test "a link that's made during an edit can't lead a save to the file of orders" with scenarios {
-  scenarios.run(main, autostart: false, other_programs: linking_editor, () => {
-    write_file("orders.csv", example)
-    outcome = run_command("EDITOR=vi orders.csv ACME -r 10 --save acme.csv")
+  with_tool(() => {
+    script_editor([[:link_book_to_orders]])
+    io.make_folders("out")
+    outcome = run_command("EDITOR=vi orders.csv ACME -r 10 --save {book_path}")
     expect outcome.exit_code == 3 and outcome.stderr.contains("it's the file of orders")
     expect read_file("orders.csv") == example.utf8_lossy()
   })
@@ -1157,55 +991,45 @@ type SavingRounds = List<SavingRound> where 1 <= it.size <= 5
 data Saves { in_file: List<Order>, failures: Int = 0, is_unsaved: Bool = false }
 
 // Also checks the book that the editor found at the start of each round.
-fn expect_saves(market: Market, original: [Order], rounds: [SavingRound]) -> Saves {
-  var saves = Saves { in_file: original }, in_table = copy original
-  for at, saving in rounds {
-    expect read_file("found-{at}") == market.saved_book(saves.in_file)
-    book = edited(in_table, saving.round.change, "new{at}")
-    if saving.round.ending == :saved {
-      saves.is_unsaved = saving.is_folder_away
-      if saving.is_folder_away { saves.failures += 1 } else { saves.in_file = book }
-    }
-
-    if saving.round.ending != :editor_failed { in_table = book }
-    if saving.round.then_reset { in_table = original }
+fn expect_saves(session: Session, is_folder_away: [Bool]) -> Saves {
+  var saves = Saves { in_file: session.original }
+  for at, round in session.rounds {
+    expect book_found(at) == session.stock.saved_book(saves.in_file)
+    if round.ending != :saved { continue }
+    saves.is_unsaved = is_folder_away[at]
+    if is_folder_away[at] { saves.failures += 1 } else { saves.in_file = round.book }
   }
 
   saves
 }
 
 test "a whole session saves what the model does, and prints the same as without --save" (
-  drawn: Drawn,
-  tick: TickSize,
-  lot: Lot,
-  reference: SmallPrice,
-  collar: SmallCollar?,
+  drawn: DrawnBook,
+  options: DrawnOptions,
   saving_rounds: SavingRounds,
 ) with scenarios {
-  market = Market { tick, lot, setup: Setup { reference, collar } }
-  original = book_of(drawn) + [buy("b", 2, 7), sell("s", 2, 3)]
-  rounds = saving_rounds.map(saving => copy saving.round)
-  with_meddling_editor(() => {
-    write_file("orders.csv", market.saved_book(original))
-    expected = prepare_rounds(market, original, rounds)
-    for at, saving in saving_rounds {
-      if saving.is_folder_away { write_file("away-{at}", "") }
-    }
+  session = Session.new(drawn, saving_rounds.map(saving => copy saving.round), options)
+  is_folder_away = saving_rounds.map(saving => saving.is_folder_away)
+  with_tool(() => {
+    io.make_folders("out")
+    session.set_up(at => if is_folder_away[at] {
+      [:copy_book, :hide_book_folder]
+    } else {
+      [:copy_book]
+    })
 
-    command = "EDITOR=vi orders.csv X {options_for(market)} --save out/book.csv"
-    outcome = run_command(command, input: answers_for(rounds))
-    bring_folder_back()
+    outcome = run_command("{session.command()} --save {book_path}", input: session.answers())
+    restore_book_folder()
 
-    saves = expect_saves(market, original, saving_rounds)
-    expect read_file("out/book.csv") == market.saved_book(saves.in_file)
-    expect plain_lines(outcome.stdout) == expected
+    saves = expect_saves(session, is_folder_away)
+    expect read_file(book_path) == session.stock.saved_book(saves.in_file)
+    expect plain_lines(outcome.stdout) == session.transcript()
     expect outcome.stderr.count(cannot_save) == saves.failures
-    usual_code: u8 = if rounds[rounds.size - 1].ending == :saved { 0 } else { 1 }
-    expect outcome.exit_code == if saves.is_unsaved { 3 } else { usual_code }
+    expect outcome.exit_code == if saves.is_unsaved { 3 } else { session.exit_code() }
 
     if not saves.in_file.is_empty() {
-      reopened = run_command("out/book.csv X {options_for(market)} --no-edit")
-      expect plain_lines(reopened.stdout) == market.report(saves.in_file)
+      reopened = run_command("{book_path} X {session.options()} --no-edit")
+      expect plain_lines(reopened.stdout) == session.stock.report(saves.in_file)
     }
   })
 }
