@@ -19,13 +19,14 @@ pub table Lot | shares: Int {
   block       | 500
 }
 
-pub data Market { tick: TickSize, lot: Lot, setup: Setup }
+// The stock X in a generated session: how its numbers are written, and the terms of its auction.
+pub data SampleStock { tick: TickSize, lot: Lot, setup: Setup }
 
-fn Market.shares_text(self, lots: Int) -> Text { (lots * @lot.shares).with_commas() }
+fn SampleStock.shares_text(self, lots: Int) -> Text { (lots * @lot.shares).with_commas() }
 
 fn time_text(order: Order) -> Text { "09:00:00.00000000{order.time + 1}" }
 
-pub fn Market.price_text(self, opening: Price?) -> Text {
+pub fn SampleStock.price_text(self, opening: Price?) -> Text {
   units = (opening else return "no price") * @tick.count
   if @tick.places == 0 { return "{units}" }
   one = 10.pow(@tick.places)
@@ -33,7 +34,7 @@ pub fn Market.price_text(self, opening: Price?) -> Text {
 }
 
 // An order as it's written in the file or in the table.
-pub fn Market.cells(self, order: Order) -> List<Text> {
+pub fn SampleStock.cells(self, order: Order) -> List<Text> {
   [
     order.id,
     order.side.name,
@@ -44,12 +45,12 @@ pub fn Market.cells(self, order: Order) -> List<Text> {
 }
 
 // The file that --save should write for this book.
-pub fn Market.saved_book(self, book: [Order]) -> Text {
+pub fn SampleStock.saved_book(self, book: [Order]) -> Text {
   rows = book.map(order => "X,{@cells(order).join(",")}\n")
   "symbol,id,side,shares,limit,time\n{rows.join("")}"
 }
 
-fn Market.row(self, order: Order) -> Text {
+fn SampleStock.row(self, order: Order) -> Text {
   var cells = @cells(order)
   cells[2] = @shares_text(order.shares)
   cells.join(" ")
@@ -58,7 +59,7 @@ fn Market.row(self, order: Order) -> Text {
 data Outcome { order: Order, filled: Int, is_pivotal: Bool }
 
 // In the order in which they're printed: buys and then sells, each by price, time and row.
-fn Market.outcomes(self, book: [Order]) -> List<Outcome> {
+fn SampleStock.outcomes(self, book: [Order]) -> List<Outcome> {
   filled = model.filled_shares(book, model.opening_price(book, @setup))
   pivots = model.pivots(book, @setup)
   outcomes = List.filled_by(book.size, at => {
@@ -68,11 +69,11 @@ fn Market.outcomes(self, book: [Order]) -> List<Outcome> {
   outcomes.sorted_by(outcome => (outcome.order.side == :sell, model.rank(outcome.order)))
 }
 
-fn Market.volume(self, book: [Order]) -> Text {
+fn SampleStock.volume(self, book: [Order]) -> Text {
   @shares_text(model.filled_shares(book, model.opening_price(book, @setup)).sum() / 2)
 }
 
-fn Market.imbalance(self, book: [Order]) -> Text {
+fn SampleStock.imbalance(self, book: [Order]) -> Text {
   price = model.opening_price(book, @setup) else return "none"
   bid = model.willing_shares(book, :buy, price)
   ask = model.willing_shares(book, :sell, price)
@@ -82,7 +83,7 @@ fn Market.imbalance(self, book: [Order]) -> Text {
 }
 
 // The lines that follow the volume.
-fn Market.remarks(self, book: [Order]) -> List<Text> {
+fn SampleStock.remarks(self, book: [Order]) -> List<Text> {
   var lines = List<Text>()
   if @setup.collar is not none {
     allowed = model.allowed_prices(@setup)
@@ -107,7 +108,7 @@ fn Market.remarks(self, book: [Order]) -> List<Text> {
   lines
 }
 
-pub fn Market.report(self, book: [Order]) -> List<Text> {
+pub fn SampleStock.report(self, book: [Order]) -> List<Text> {
   no_price: List<Text> = ["X has no opening price, since no shares can trade."]
   price = model.opening_price(book, @setup) else return no_price + @remarks(book)
   noun = if @volume(book) == "1" { "share" } else { "shares" }
@@ -130,12 +131,17 @@ pub fn Market.report(self, book: [Order]) -> List<Text> {
   lines
 }
 
-pub fn Market.summary(self, name: Str, book: [Order]) -> Text {
+pub fn SampleStock.summary(self, name: Str, book: [Order]) -> Text {
   price = @price_text(model.opening_price(book, @setup))
   "{name} {price} {@volume(book)} {@imbalance(book)} {model.pivots(book, @setup).size}"
 }
 
-pub fn Market.changes(self, earlier_name: Str, earlier: [Order], later: [Order]) -> List<Text> {
+pub fn SampleStock.changes(
+  self,
+  earlier_name: Str,
+  earlier: [Order],
+  later: [Order],
+) -> List<Text> {
   (before, after) = (@outcomes(earlier), @outcomes(later))
   var rows = List<Text>()
   for was in before {
@@ -160,7 +166,7 @@ pub fn Market.changes(self, earlier_name: Str, earlier: [Order], later: [Order])
 
 fn absent(order: Order) -> Outcome { Outcome { order, filled: 0, is_pivotal: false } }
 
-fn Market.edits(self, was: Order, now: Order) -> Text {
+fn SampleStock.edits(self, was: Order, now: Order) -> Text {
   (before, after) =
     (@row(was).words().map(word => copy word), @row(now).words().map(word => copy word))
   var edits = List<Text>()
@@ -171,7 +177,7 @@ fn Market.edits(self, was: Order, now: Order) -> Text {
   edits.join(", ")
 }
 
-fn Market.change_row(self, edits: Str, was: Outcome, now: Outcome) -> Text {
+fn SampleStock.change_row(self, edits: Str, was: Outcome, now: Outcome) -> Text {
   var filled = @shares_text(was.filled)
   if now.filled != was.filled { filled.add(" -> {@shares_text(now.filled)}") }
   pivotal = match (was.is_pivotal, now.is_pivotal) {

@@ -3,7 +3,7 @@
 import server/scenarios { write_file }
 import /src/orders { Order }
 import /src/samples { Setup, SmallCollar, SmallOrder, SmallPrice, book_of, buy, sell }
-import /src/transcript { Lot, Market, TickSize }
+import /src/transcript { Lot, SampleStock, TickSize }
 import ./fake_editor { Step, Turn, script_editor }
 
 pub type DrawnBook = List<SmallOrder> where it.size <= 6
@@ -22,7 +22,7 @@ pub type Rounds = List<Round> where 1 <= it.size <= 5
 // A round, with the orders that its change leads to and the text that the editor saves.
 pub data PlayedRound { book: List<Order>, table: Text, ending: RoundEnding, then_reset: Bool }
 
-pub data Session { stock: Market, original: List<Order>, rounds: List<PlayedRound> }
+pub data Session { stock: SampleStock, original: List<Order>, rounds: List<PlayedRound> }
 
 pub fn Session.new(
   drawn: [SmallOrder],
@@ -30,7 +30,7 @@ pub fn Session.new(
   options: DrawnOptions = plain_options,
 ) -> Session {
   DrawnOptions { tick, lot, reference, collar } = options
-  stock = Market { tick, lot, setup: Setup { reference, collar } }
+  stock = SampleStock { tick, lot, setup: Setup { reference, collar } }
   original = book_of(drawn) + [buy("b", 2, 7), sell("s", 2, 3)]
 
   var played = List<PlayedRound>(), in_table = copy original
