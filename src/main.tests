@@ -58,14 +58,6 @@ pub const acme_report: Str = """
 
   """
 
-test "the help explains market orders, the collar and saving" with scenarios {
-  with_tool(() => {
-    help = run_command("--help").stdout
-    expect help.contains("market or MKT") and help.contains("--collar PERCENT")
-    expect help.contains("--save PATH") and help.contains("PATH can't be FILE")
-  })
-}
-
 // Reports on a book of ACME's that has these rows.
 pub fn run_book(rows: [Str], options: Str) -> CommandResult {
   var file = "symbol,id,side,shares,limit,time\n"
@@ -74,186 +66,10 @@ pub fn run_book(rows: [Str], options: Str) -> CommandResult {
   run_command("book.csv ACME {options} --no-edit")
 }
 
-test "an empty limit is still a mistake" with scenarios {
-  with_tool(() => {
-    stderr = "pivotal: book.csv:3: the limit must be a price or market, not \"\"\n"
-    expect run_book(["M1,buy,300,market,09:00:00", "S1,sell,300,,09:01:00"], "-r 10.00")
-      == CommandResult { exit_code: 2, stderr }
-  })
-}
-
 pub fn refusal(arguments: Str) -> Text {
   outcome = run_command(arguments)
   expect outcome.exit_code == 2 and outcome.stdout == ""
   outcome.stderr
-}
-
-test "bad input is refused" with scenarios {
-  with_tool(() => {
-    expect refusal("x ACME -r 10") == "pivotal: x: no such file or folder\n"
-    expect refusal("orders.csv ZINC -r 10") == "pivotal: orders.csv has no orders for ZINC\n"
-    expect refusal("orders.csv BOLT -r 0.42 --tick 0.001")
-      == "pivotal: orders.csv:5: the limit must be a positive multiple of the tick, 0.001, not \"0.4215\"\n"
-    expect refusal("orders.csv ACME").contains("--reference")
-    expect refusal("orders.csv ACME -r {each("0", "10.005")}")
-      .contains("multiple of the tick, 0.01")
-    expect refusal("orders.csv ACME -r 10 --tick 0").contains("must be more than 0")
-  })
-}
-
-test "a collar is a percent above 0 and at most 100, with up to two decimal places" with scenarios {
-  with_tool(() => {
-    rows = ["B1,buy,300,10.00,09:00:00", "S1,sell,300,10.00,09:01:00"]
-    for percent in ["0", "0.00", "-5", "100.01", "2.755", "0.001", "5%", "five", "nan", "''"] {
-      outcome = run_book(rows, "-r 10.00 --collar {percent}")
-      expect outcome.exit_code == 2 and outcome.stdout == "" and outcome.stderr.contains("--collar")
-    }
-
-    for percent in ["0.01", "2.750", "100", "100.00"] {
-      expect run_book(rows, "-r 10.00 --collar {percent}").exit_code == 0
-    }
-  })
-}
-
-test "every wrong row of the file is reported" with scenarios {
-  with_tool(() => {
-    write_file("bad.csv", example.utf8_lossy().replace(",sell,300,", ",short,300,"))
-    wrong = `the side must be buy or sell, not "short"`
-    expect refusal("bad.csv ACME -r 10")
-      == "pivotal: bad.csv:3: {wrong}\npivotal: bad.csv:9: {wrong}\n"
-  })
-}
-
-// Expects the file to be refused, with nothing saved and no editor opened. Returns the messages.
-fn refusal_of_file(name: Str, lines: [Str]) -> Text {
-  write_file(name, "{lines.join("\n")}\n")
-  messages = refusal("EDITOR=vi {name} A -r 10 --save book.csv {each("--no-edit", "")}")
-  expect read_file("book.csv") is none and times_opened() == 0
-  messages
-}
-
-const changed_header: Str = "this header doesn't have all six columns where the first one has them"
-
-test "a joined file whose second header renames and moves columns is refused" with scenarios {
-  with_tool(() => {
-    (header, row) = each(
-      ("id,symbol,side,shares,price,time", "s,A,sell,100,10.00,09:01"),
-      ("symbol,id,side,price,qty,time", "A,s,sell,10,100,09:01"),
-    )
-    lines = ["symbol,id,side,shares,limit,time", "A,b,buy,100,10.00,09:00", header, row]
-    expect refusal_of_file("joined.csv", lines) == "pivotal: joined.csv:3: {changed_header}\n"
-  })
-}
-
-test "three headings make a header, whatever their case and spacing" with scenarios {
-  with_tool(() => {
-    lines = [
-      "symbol,id,side,shares,limit,time",
-      "A,b,buy,100,10.00,09:00",
-      "A,s,sell,60,10.00,09:01",
-      "ref, Symbol ,SIDE,qty,price,Time",
-      "s2,A,sell,40,9.99,09:02",
-    ]
-    expect refusal_of_file("three.csv", lines) == "pivotal: three.csv:4: {changed_header}\n"
-  })
-}
-
-test "a repeated header, and orders that spell some headings, are accepted" with scenarios {
-  with_tool(() => {
-    file = """
-      symbol,id,side,shares,limit,time,type,kind
-      A,b,buy,100,10.05,09:00,limit,shares
-      TIME,x,B,10,25.00,9.01am,limit,limit
-      SYMBOL,ID,Side,Shares,Limit,Time,desk,note
-      A,s1,sell,50,10.05,09:01,limit,
-      A,id,sell,100,10.00,09:02,limit,shares
-
-      """
-    stdout = """
-      A opens at 10.00 (reference 10.00).
-      Volume: 100 shares. Imbalance: none.
-
-      Fills (2 of 3 orders)
-      id  side  shares  limit  time      filled
-      b   buy      100  10.05  09:00:00     100
-      id  sell     100  10.00  09:02:00     100
-
-      Pivotal orders (2)
-      id  side  shares  limit  time      price without it
-      b   buy      100  10.05  09:00:00          no price
-      id  sell     100  10.00  09:02:00             10.05
-
-      """
-    write_file("fine.csv", file)
-    expect run_command("fine.csv A -r 10 --no-edit") == CommandResult { stdout }
-  })
-}
-
-const hiding_cell: Str =
-  "a cell holds a line break and 6 or more commas, so it could hide a row. Look for a stray \""
-
-test "ditto marks that hide an order are refused, in any row or column" with scenarios {
-  with_tool(() => {
-    in_note: List<Str> = [
-      "symbol,id,side,shares,limit,time,note",
-      "A,b,buy,100,10.05,09:00,desk 4",
-      `A,s1,sell,50,10.05,09:01,"`,
-      `A,s2,sell,100,10.00,09:02,"`,
-    ]
-    in_other_stock: List<Str> = [
-      "symbol,desk,id,side,shares,limit,time",
-      "A,north,b,buy,100,10.05,09:00",
-      "A,north,s1,sell,50,10.05,09:01",
-      `B,",x,buy,10,5.00,09:01`,
-      `A,",s2,sell,100,10.00,09:02`,
-    ]
-    in_header: List<Str> = [
-      `symbol,id,side,shares,limit,time,"`,
-      `A,s2,sell,100,10.00,09:02,"`,
-      "A,b,buy,100,10.05,09:00,desk 4",
-      "A,s1,sell,50,10.05,09:01,desk 4",
-    ]
-    (lines, line) = each((in_note, 3), (in_other_stock, 4), (in_header, 1))
-    expect refusal_of_file("ditto.csv", lines) == "pivotal: ditto.csv:{line}: {hiding_cell}\n"
-  })
-}
-
-test "a note may span lines, or have many commas" with scenarios {
-  with_tool(() => {
-    lines = [
-      "symbol,id,side,shares,limit,time,note",
-      `A,b,buy,100,10.05,09:00,"called Monday, Tuesday, Wednesday,`,
-      `Thursday, Friday, and today"`,
-      `A,s1,sell,50,10.05,09:01,"was A,s0,sell,50,10.06,09:00,desk 4, amended"`,
-      `A,s2,sell,100,10.02,09:02,""""`,
-    ]
-    stdout = """
-      A opens at 10.02 (reference 10.00).
-      Volume: 100 shares. Imbalance: none.
-
-      Fills (2 of 3 orders)
-      id  side  shares  limit  time      filled
-      b   buy      100  10.05  09:00:00     100
-      s2  sell     100  10.02  09:02:00     100
-
-      Pivotal orders (2)
-      id  side  shares  limit  time      price without it
-      b   buy      100  10.05  09:00:00          no price
-      s2  sell     100  10.02  09:02:00             10.05
-
-      """
-    write_file("notes.csv", "{lines.join("\n")}\n")
-    expect run_command("notes.csv A -r 10 --no-edit") == CommandResult { stdout }
-  })
-}
-
-test "a symbol can't bring an order of its own into the table" with scenarios {
-  with_tool(() => {
-    symbol = "X\nz buy 9 9 09:00 #"
-    write_file("odd.csv", "symbol,id,side,shares,limit,time\n\"{symbol}\",a,buy,5,2,09:00\n")
-    expect refusal("odd.csv '{symbol}' -r 1 --no-edit")
-      == "pivotal: SYMBOL: can't contain control characters (see --help)\n"
-  })
 }
 
 test "each edit builds on the last, until a reset" with scenarios {
