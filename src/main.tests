@@ -38,6 +38,14 @@ pub const acme_report: Str = """
 
   """
 
+pub const two_stocks: Str = """
+  symbol,id,side,shares,limit,time
+  ACME,B1,buy,100,10.00,09:00
+  BOLT,S1,sell,5,0.42,09:01
+  ACME,S1,sell,40,10.00,09:02
+
+  """
+
 // Reports on a book of ACME's that has these rows.
 pub fn run_book(rows: [Str], options: Str) -> CommandResult {
   var file = "symbol,id,side,shares,limit,time\n"

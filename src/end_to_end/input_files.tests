@@ -1,7 +1,44 @@
 // Which files of orders are accepted, and what's said about the others.
 import server/scenarios { CommandResult, read_file, run_command, write_file }
-import /src/main { example, refusal, run_book, with_tool }
+import /src/main { example, refusal, run_book, two_stocks, with_tool }
 import ./fake_editor { times_opened }
+
+test "a file is read as a spreadsheet writes it" with scenarios {
+  with_tool(() => {
+    lines = [
+      "\u{feff}Time, Limit ,Desk,Shares,Side,ID,Symbol",
+      `09:00:01.5,+10.5,"north, 2",1200,BUY,b1,ACME`,
+      "09:00:02,1e1,south,1200,Sell,B1, ACME ",
+      "09:00:03,10.001,south,5,sell,B1,acme",
+    ]
+    stdout = """
+      ACME opens at 10.250 (reference 10.250).
+      Volume: 1,200 shares. Imbalance: none.
+
+      Fills (2 of 2 orders)
+      id  side  shares   limit  time          filled
+      b1  buy    1,200  10.500  09:00:01.500   1,200
+      B1  sell   1,200  10.000  09:00:02       1,200
+
+      Pivotal orders (2)
+      id  side  shares   limit  time          price without it
+      b1  buy    1,200  10.500  09:00:01.500          no price
+      B1  sell   1,200  10.000  09:00:02              no price
+
+      """
+    write_file("sheet.csv", lines.join("\r\n"))
+    expect run_command("sheet.csv ACME -r 10.250 --tick 0.125 --no-edit")
+      == CommandResult { stdout }
+  })
+}
+
+test "an id can't be used twice for one stock, though another stock may use it" with scenarios {
+  with_tool(() => {
+    write_file("twice.csv", "{two_stocks}ACME,B1,sell,60,10.00,09:03\n")
+    expect refusal("twice.csv ACME -r 10.00 --no-edit")
+      == "pivotal: twice.csv:5: the id \"B1\" is already used on line 2\n"
+  })
+}
 
 test "every wrong row of the file is reported" with scenarios {
   with_tool(() => {
@@ -12,7 +49,7 @@ test "every wrong row of the file is reported" with scenarios {
   })
 }
 
-test "an empty limit is still a mistake" with scenarios {
+test "an empty limit is a mistake" with scenarios {
   with_tool(() => {
     stderr = "pivotal: book.csv:3: the limit must be a price or market, not \"\"\n"
     expect run_book(["M1,buy,300,market,09:00:00", "S1,sell,300,,09:01:00"], "-r 10.00")

@@ -1,6 +1,6 @@
 // The command line, and what's refused on it.
 import server/scenarios { run_command, write_file }
-import /src/main { refusal, run_book, with_tool }
+import /src/main { refusal, run_book, two_stocks, with_tool }
 
 test "the help explains market orders, the collar and saving" with scenarios {
   with_tool(() => {
@@ -20,6 +20,13 @@ test "bad input is refused" with scenarios {
     expect refusal("orders.csv ACME -r {each("0", "10.005")}")
       .contains("multiple of the tick, 0.01")
     expect refusal("orders.csv ACME -r 10 --tick 0").contains("must be more than 0")
+  })
+}
+
+test "a reference price between two ticks is refused by its option's name" with scenarios {
+  with_tool(() => {
+    write_file("day.csv", two_stocks)
+    expect refusal("day.csv ACME -r 10.005 --no-edit").contains("--reference")
   })
 }
 

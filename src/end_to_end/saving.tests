@@ -5,7 +5,7 @@ import server/scenarios {
   CommandResult, check_all_or_nothing, check_concurrent, read_file, run_command, start_command,
   write_file,
 }
-import /src/main { example, refusal, with_tool }
+import /src/main { example, refusal, two_stocks, with_tool }
 import /src/orders { Order }
 import /src/transcript { plain_lines }
 import ./drawn_sessions { DrawnBook, DrawnOptions, Round, Session }
@@ -176,6 +176,14 @@ test "a save never replaces the file of orders, by any name" with scenarios {
     expect refusal("{file} ACME -r 10 --no-edit --save {path}")
       == "pivotal: can't save the book to {path}: it's the file of orders, which is never changed\n"
     expect read_file("orders.csv") == example.utf8_lossy()
+  })
+}
+
+test "a file of orders that --save names keeps its other stocks" with scenarios {
+  with_tool(() => {
+    write_file("day.csv", two_stocks)
+    expect refusal("day.csv ACME -r 10.00 --no-edit --save ./day.csv").contains("./day.csv")
+    expect read_file("day.csv") == two_stocks
   })
 }
 
