@@ -115,7 +115,7 @@ That every correct table does give a scenario is only tested, as are the prompt,
 
 **A comparison** finds each order that was added, deleted or edited, or whose fill or pivotal status changed, and no others (see [src/comparison.stet](src/comparison.stet)). Choosing the two books to compare, and printing a row for each order found, are only tested.
 
-**Saving** (see [src/saving.stet](src/saving.stet), and `write_book` in [src/order_file.stet](src/order_file.stet)):
+**Saving** (see [src/saving.stet](src/saving.stet) and [src/saved_book.stet](src/saved_book.stet)):
 - A book is never saved anywhere but at PATH, and only after a check that PATH isn't your file of orders. Repeating that check before each save is only tested.
 - With `--save`, no report is printed until the original book has been saved.
 - Before each scenario's report, its book is saved or the save fails.

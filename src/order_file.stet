@@ -1,11 +1,11 @@
-// Picks one symbol's book out of a CSV file of queued orders, and writes a book as such a file.
+// Picks one symbol's book out of a CSV file of queued orders.
 import csv
 import ./appearance { as_seen, has_line_break }
 import ./entries { Collector, Entry }
-import ./notation { Tick, limit_text, parse_time, time_text }
+import ./notation { Tick, parse_time }
 import ./orders { Order, Side, is_valid_book }
 
-const columns: List<Text> = ["symbol", "id", "side", "shares", "limit", "time"]
+pub const columns: List<Text> = ["symbol", "id", "side", "shares", "limit", "time"]
 
 // A later row with this many different headings counts as a header.
 const min_headings = 3
@@ -248,43 +248,6 @@ fn symbol_mistake(found: Str, wanted: Str, wanted_as_seen: Str) -> Text? {
   "the symbol differs from \"{wanted}\" only by spaces or invisible characters"
 }
 
-// Keeps the book's order, since that decides between orders with the same limit and time.
-pub fn write_book(orders: [Order], symbol: Str, tick: Tick) -> Text {
-  // Whatever is in a symbol or an id, CSV's rules find the header, and then each order's cells.
-  claim {
-    rows = csv.table_of(csv.without_bom(result, true), ',')
-    rows.size == orders.size + 1
-      and has_cells(rows[0], columns)
-      and every at, order in orders { has_cells(rows[at + 1], saved_row(order, symbol, tick)) }
-  }
-
-  var writer = csv.Writer.for_programs(',', line_ending: :lf)
-  writer.write_row(columns)
-  spec var written: List<List<Text>> = [columns]
-  proof csv.written_table_grows(writer.pending_text(), "", written, 0, writer)
-  for at, order in orders {
-    invariant not writer.escapes_formulas() and writer.separator_byte() == ','
-    invariant written.size == at + 1 and written[0] == columns
-    invariant every done in 0..at { written[done + 1] == saved_row(orders[done], symbol, tick) }
-    invariant csv.has_valid_row_sizes(written)
-    invariant csv.is_written_table(writer.pending_text(), written, ',', false)
-
-    row = saved_row(order, symbol, tick)
-    spec before = writer.pending_text()
-    writer.write_row(row)
-    spec written += [row]
-    proof csv.written_table_grows(writer.pending_text(), before, written, at + 1, writer)
-  }
-
-  proof csv.written_table_reads_back(writer.pending_text(), written, ',', false)
-  writer.take_text()
-}
-
-spec fn has_cells(row: [List<u8>], cells: [Text]) -> Bool {
+pub spec fn has_cells(row: [List<u8>], cells: [Text]) -> Bool {
   row.size == cells.size and every at, cell in cells { row[at] == cell.bytes }
-}
-
-fn saved_row(order: Order, symbol: Str, tick: Tick) -> List<Text> {
-  limit = limit_text(order.limit, tick)
-  [symbol, order.id, order.side.name, "{order.shares}", limit, time_text(order.time)]
 }

@@ -1,9 +1,9 @@
 // Keeps the book of the latest report in the file that --save names.
 import io
 import system
-import ./order_file { write_book }
 import ./orders { Order }
 import ./report { Stock }
+import ./saved_book { write_book }
 
 // Where to save, and the file of orders, which a save must never replace.
 pub data Destination { path: Path, orders_file: Path }
