@@ -7,8 +7,9 @@ import system
 import user
 import ./auctions { Auction }
 import ./entries { Mistakes }
+import ./file_layout { has_sound_layout }
 import ./notation { Amount, Tick, amount_text, largest_limit, to_ticks }
-import ./order_file { file_lists, is_plain_table, read_book }
+import ./order_file { file_lists, read_book }
 import ./orders { Order }
 import ./report { Stock, Symbol, report }
 import ./saving { Destination, save_book }
@@ -43,7 +44,7 @@ claim before run(original, stock, destination, _) {
       and (destination is none) == (options.save is none)
       and any io.read_text(path, _) returned text {
         path == options.file.path()
-          and is_plain_table(text)
+          and has_sound_layout(text)
           and file_lists(text, stock.symbol, stock.tick, original.orders)
       }
   }

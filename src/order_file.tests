@@ -2,6 +2,13 @@ import random
 import ./samples { buy, chars_with, sell }
 
 const header: Str = "symbol,id,side,shares,limit,time\n"
+const columns: List<Text> = ["symbol", "id", "side", "shares", "limit", "time"]
+const changed_header: Str = "this header doesn't have all six columns where the first one has them"
+
+fn hiding_cell(commas: Int) -> Text {
+  found = "a cell holds a line break and {commas} or more commas"
+  "{found}, so it could hide a row. Look for a stray \""
+}
 
 fn mistakes_in(text: Str) -> List<Text> {
   _ = read_book(text, "ACME", tick: 0.01) catch e {

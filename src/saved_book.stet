@@ -1,7 +1,7 @@
 // Writes a book as a file of orders, which can be opened like any other.
 import csv
+import ./file_layout { columns, has_cells }
 import ./notation { Tick, limit_text, time_text }
-import ./order_file { columns, has_cells }
 import ./orders { Order }
 
 // Keeps the book's order, since that decides between orders with the same limit and time.
