@@ -6,4 +6,4 @@ limits src/main.stet
   may edit $--save, $TMPDIR, /tmp
   // The editor is whichever program the analyst names in VISUAL or EDITOR.
   may run anything
-  only src/session may use programs, user.any_editor
+  only src/editor may use programs, user.any_editor

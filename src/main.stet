@@ -6,6 +6,7 @@ import io
 import system
 import user
 import ./auctions { Auction }
+import ./editor { NoEditor }
 import ./entries { Mistakes }
 import ./file_layout { has_sound_layout }
 import ./notation { Amount, Tick, amount_text, largest_limit, to_ticks }
@@ -13,7 +14,7 @@ import ./order_file { file_lists, read_book }
 import ./orders { Order }
 import ./report { Stock, Symbol, report }
 import ./saving { Destination, save_book }
-import ./session { NoEditor, explore }
+import ./session { explore }
 import ./terms { Percent, Terms }
 
 // The program changes no file but the editor's temporary one and the saved book. A table that it

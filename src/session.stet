@@ -1,21 +1,17 @@
 // Opens the book in the analyst's editor, and recomputes after each edit until they quit.
-import exec
 import io
 import system
-import tasks
-import terminal
 import user
-import uuid
 import ./auctions { Auction }
 import ./comparison { History }
+import ./editor { edit_table }
 import ./entries { Mistakes }
+import ./kept_table { keep_table }
 import ./order_table { read_table, table_lists, write_table }
+import ./pacing { print_report }
+import ./prompt { ask_what_next }
 import ./report { Stock }
 import ./saving { Destination, save_book }
-
-pub data NoEditor {}
-
-type Choice = edit_again | reset | quit
 
 // How things stood when the analyst quit.
 pub table Ending | exit_code: u8 {
@@ -92,83 +88,6 @@ pub fn explore(take original: Auction, stock: Stock, destination: Destination?) 
   }
 }
 
-// A write ends once the pipe has taken the text, so a reader may still have a pipeful to show.
-const time_for_reader = 400ms
-
-// A reader such as tee shares the terminal with the editor and the prompt, which mustn't overtake
-// it. Nothing says when it has finished, so it gets a fixed time.
-fn print_report(report: Str) {
-  io.write_stdout(report)
-  is_at_terminal = Terminal.is_terminal(:input) or Terminal.is_terminal(:error)
-  if is_at_terminal and not Terminal.is_terminal(:output) { _ = tasks.sleep(time_for_reader) }
-}
-
-// Returns false, and leaves the table as it was, if the editor didn't end normally.
-fn edit_table(edit table: Text) -> Bool {
-  outcome = open_editor(table) catch e {
-    Log.line("pivotal: can't use a temporary file for the table: {e}")
-    return false
-  }
-
-  match outcome {
-    :saved(text) => {
-      table = text
-      return true
-    }
-    :no_editor => fail NoEditor {}
-    :failed(status) => Log.line("pivotal: the editor {ending(status)}, so nothing was recomputed")
-    :draft_left(draft, status) => {
-      Log.line("pivotal: the editor {ending(status)}, so nothing was recomputed")
-      tell_where_kept(draft)
-    }
-  }
-
-  false
-}
-
-// The session is about to end, and the editor's file has already been removed.
-fn keep_table(table: Str) {
-  claim io.save_new_private called
-  claim before io.save_new_private(_, contents, _) { contents == table.bytes }
-
-  // The analyst is told of the file exactly when it was written, and otherwise gets a message.
-  claim after io.save_new_private(path, _, _) returned _ { tell_where_kept(path) called }
-  claim before tell_where_kept(path) { io.save_new_private(path) returned _ }
-  claim after io.save_new_private(_, _, _) failed _ { Log.line called }
-
-  Log.line("pivotal: the scenario's report couldn't be written")
-  path: Path = "{io.temp_folder()}/pivotal-{uuid.v4(Random.bytes(16))}.txt"
-  io.save_new_private(path, table) catch e {
-    return Log.line("pivotal: what you saved couldn't be kept: {e}")
-  }
-
-  tell_where_kept(path)
-}
-
-fn tell_where_kept(path: Path) {
-  claim Log.line called
-
-  Log.line("pivotal: what you saved is in {system.unquoted_line(path.display())}")
-}
-
-// The editor draws on the terminal, if there is one, even when the reports go to a file or a pipe.
-fn open_editor(table: Str) -> user.EditResult {
-  folder = io.temp_folder()
-  terminal.take_over_output(
-    () => user.any_editor(table, folder, ".txt")
-  ) catch terminal.NoTerminal(_) {
-    user.any_editor(table, folder, ".txt")
-  }
-}
-
-fn ending(status: exec.ExitStatus) -> LogLine {
-  match status {
-    :exited(code) => "exited with code {code}"
-    :killed(signal) => "was stopped by signal {signal}"
-    else => "couldn't be run"
-  }
-}
-
 fn recompute(table: Str, stock: Stock) -> Auction? {
   orders = read_table(table, stock.tick) catch Mistakes(mistakes) {
     for mistake in mistakes.all {
@@ -180,21 +99,4 @@ fn recompute(table: Str, stock: Stock) -> Auction? {
   }
 
   Auction.run(orders, stock.terms)
-}
-
-fn ask_what_next() -> Choice {
-  loop {
-    _ = Stderr.write("\n[E]dit again, [r]eset to the original book and edit, or [q]uit? ")
-    answer = io.read_stdin_line(system.no_limit) else {
-      io.print_error("")  // The input has ended, so no Enter has finished the prompt's line.
-      return :quit
-    }
-
-    match answer.utf8_lossy().trim().lower_ascii() {
-      "" | "e" | "edit" => return :edit_again
-      "r" | "reset" => return :reset
-      "q" | "quit" => return :quit
-      else => {}
-    }
-  }
 }
