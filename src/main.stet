@@ -7,6 +7,7 @@ import system
 import user
 import ./auctions { Auction }
 import ./editor { NoEditor }
+import ./endings { Ending }
 import ./entries { Mistakes }
 import ./file_layout { has_sound_layout }
 import ./notation { Amount, Tick, amount_text, largest_limit, to_ticks }
@@ -92,8 +93,7 @@ fn load_book(file: Path, stock: Stock) -> List<Order> {
   orders
 }
 
-// Returns the exit code.
-fn run(take original: Auction, stock: Stock, destination: Destination?, no_edit: Bool) -> u8 {
+fn run(take original: Auction, stock: Stock, destination: Destination?, no_edit: Bool) -> Ending {
   claim before explore(start, explored, to) {
     start == old original and explored == stock and to == destination
   }
@@ -106,15 +106,22 @@ fn run(take original: Auction, stock: Stock, destination: Destination?, no_edit:
   }
 
   // It never looks like a success if the latest save failed.
-  claim if succeeds and last save_book returned false { result == 2 or result == 3 }
-
-  if not save_book(destination, original.orders, stock) { return 2 }
-  if no_edit {
-    io.write_stdout(report(original, stock))
-    return 0
+  claim if succeeds and last save_book returned false {
+    result.exit_code == 2 or result.exit_code == 3
   }
 
-  explore(original, stock, destination).exit_code
+  if not save_book(destination, original.orders, stock) { return :cannot_start }
+  if no_edit {
+    io.write_stdout(report(original, stock))
+    return :finished
+  }
+
+  explore(original, stock, destination)
+}
+
+fn stop(ending: Ending, reason: LogLine) -> Ending {
+  Log.line("pivotal: {reason}")
+  ending
 }
 
 fn main() -> u8 {
@@ -130,16 +137,18 @@ fn main() -> u8 {
   stock = Stock { symbol: options.symbol, tick: options.tick, terms }
   orders = load_book(options.file.path(), stock) catch e {
     for message in e.messages { Log.line("pivotal: {system.unquoted_line(message)}") }
-    return 2
+    return Ending.cannot_start.exit_code
   }
 
   destination =
     options.save.map(file => Destination { path: file.path(), orders_file: options.file.path() })
-  run(Auction.run(orders, terms), stock, destination, options.no_edit) catch e {
+  ending = run(Auction.run(orders, terms), stock, destination, options.no_edit) catch e {
     match e {
-      NoEditor(_) => io.report(2, "pivotal: set VISUAL or EDITOR to your editor, or pass --no-edit")
-      io.Error { reason: :closed, .. } => 141  // The reader has seen enough, as with `| head`.
-      io.Error(error) => io.report(3, "pivotal: {error}")
+      NoEditor(_) => stop(:cannot_start, "set VISUAL or EDITOR to your editor, or pass --no-edit")
+      io.Error { reason: :closed, .. } => :reader_gone
+      io.Error(error) => stop(:stream_failed, "{error}")
     }
   }
+
+  ending.exit_code
 }

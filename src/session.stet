@@ -5,6 +5,7 @@ import user
 import ./auctions { Auction }
 import ./comparison { History }
 import ./editor { edit_table }
+import ./endings { Ending }
 import ./entries { Mistakes }
 import ./kept_table { keep_table }
 import ./order_table { read_table, table_lists, write_table }
@@ -12,13 +13,6 @@ import ./pacing { print_report }
 import ./prompt { ask_what_next }
 import ./report { Stock }
 import ./saving { Destination, save_book }
-
-// How things stood when the analyst quit.
-pub table Ending | exit_code: u8 {
-  finished       | 0
-  no_results     | 1  // The last edit gave none.
-  unsaved        | 3  // The latest report's book couldn't be saved.
-}
 
 // The original book has already been saved, if there's a destination.
 pub fn explore(take original: Auction, stock: Stock, destination: Destination?) -> Ending {
