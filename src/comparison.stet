@@ -4,7 +4,8 @@ import ./auctions { Auction }
 import ./fills { Fill }
 import ./notation { Tick, limit_text, time_text }
 import ./orders { Order }
-import ./report { Stock, imbalance_text, opening_text, report }
+import ./report { imbalance_text, opening_text, report }
+import ./stocks { Stock }
 
 const original_name: Str = "Original book"
 

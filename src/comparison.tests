@@ -7,7 +7,7 @@ fn original_orders() -> List<Order> {
 }
 
 fn new_history() -> History {
-  History.new(run(original_orders()), Stock { symbol: "X", tick: 1, terms: around(10) })
+  History.new(run(original_orders()), Stock { symbol: "X", tick: 1 })
 }
 
 test "a scenario lists its edits and their effects, and leaves out the other orders" {

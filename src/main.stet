@@ -13,9 +13,10 @@ import ./file_layout { has_sound_layout }
 import ./notation { Amount, Tick, amount_text, largest_limit, to_ticks }
 import ./order_file { file_lists, read_book }
 import ./orders { Order }
-import ./report { Stock, Symbol, report }
+import ./report { report }
 import ./saving { Destination, save_book }
 import ./session { explore }
+import ./stocks { Stock, Symbol }
 import ./terms { Percent, Terms }
 
 // The program changes no file but the editor's temporary one and the saved book. A table that it
@@ -39,10 +40,9 @@ claim before run(original, stock, destination, _) {
   any cli.read<Options>(_, _, _, _, _) returned options {
     stock.symbol == options.symbol
       and stock.tick == options.tick
-      and stock.terms.reference * stock.tick.units == options.reference.units
-      and stock.terms.ceiling == largest_limit(options.tick)
-      and stock.terms.has_collar_of(options.collar)
-      and original.terms == stock.terms
+      and original.terms.reference * stock.tick.units == options.reference.units
+      and original.terms.ceiling == largest_limit(options.tick)
+      and original.terms.has_collar_of(options.collar)
       and (destination is none) == (options.save is none)
       and any io.read_text(path, _) returned text {
         path == options.file.path()
@@ -134,7 +134,7 @@ fn main() -> u8 {
   }
 
   terms = Terms.new(reference, largest_limit(options.tick), options.collar)
-  stock = Stock { symbol: options.symbol, tick: options.tick, terms }
+  stock = Stock { symbol: options.symbol, tick: options.tick }
   orders = load_book(options.file.path(), stock) catch e {
     for message in e.messages { Log.line("pivotal: {system.unquoted_line(message)}") }
     return Ending.cannot_start.exit_code

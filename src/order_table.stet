@@ -5,7 +5,8 @@ import ./auctions { Auction }
 import ./entries { Collector, Entry }
 import ./notation { Tick, amount_text, collar_text, limit_text, price_text, time_text }
 import ./orders { Order, is_valid_book }
-import ./report { Stock, opening_text }
+import ./report { opening_text }
+import ./stocks { Stock }
 
 // Keeps the book's order, since that decides between orders with the same limit and time. The
 // comments stay in the table through later edits, so they say which book they're about.
@@ -18,8 +19,8 @@ pub fn write_table(original: Auction, stock: Stock) -> Text {
 
   for pivot in original.pivots { rows[pivot.at + 1].push("# pivotal in the original book") }
 
-  reference = price_text(stock.terms.reference, stock.tick)
-  collar = stock.terms.collar.map(ends => ", collar {collar_text(ends, stock.tick)}") else ""
+  reference = price_text(original.terms.reference, stock.tick)
+  collar = original.terms.collar.map(ends => ", collar {collar_text(ends, stock.tick)}") else ""
   preamble = """
     # {stock.symbol}: reference price {reference}, tick {amount_text(stock.tick)}{collar}
     # The original book opens at {opening_text(original.price, stock.tick)}.

@@ -1,12 +1,11 @@
 import ./entries { Mistake, Mistakes }
 import ./orders { Limit, Price, Shares, Side, Time }
-import ./report { Symbol }
 import ./samples { SmallOrder, around, book_of, buy, sell }
+import ./stocks { Symbol }
 import ./terms { Terms }
 
 fn table_of(orders: [Order]) -> Text {
-  stock = Stock { symbol: "ACME", tick: 0.01, terms: around(1000) }
-  write_table(Auction.run(orders, stock.terms), stock)
+  write_table(Auction.run(orders, around(1000)), Stock { symbol: "ACME", tick: 0.01 })
 }
 
 test "the table has a line for each order, and marks the pivotal ones" {
@@ -26,8 +25,8 @@ test "the table has a line for each order, and marks the pivotal ones" {
 }
 
 test "the first comment gives the collar's ends" {
-  stock = Stock { symbol: "ACME", tick: 0.05, terms: Terms.new(201, 999, percent: 2.75) }
-  expect write_table(Auction.run([], stock.terms), stock)
+  auction = Auction.run([], Terms.new(201, 999, percent: 2.75))
+  expect write_table(auction, Stock { symbol: "ACME", tick: 0.05 })
     .starts_with("# ACME: reference price 10.05, tick 0.05, collar 9.80 to 10.30\n")
 }
 
@@ -54,9 +53,10 @@ test "an order of any size, limit and time survives the table" (
   reference: Price,
   time: Time,
 ) {
-  stock = Stock { symbol: "ACME", tick: 0.00000001, terms: around(reference) }
+  stock = Stock { symbol: "ACME", tick: 0.00000001 }
   orders = [Order { id: "a", side, shares, limit, time }]
-  expect read_table(write_table(Auction.run(orders, stock.terms), stock), stock.tick) == orders
+  expect read_table(write_table(Auction.run(orders, around(reference)), stock), stock.tick)
+    == orders
 }
 
 test "any id that's accepted survives the table" (id: Text) {
@@ -67,9 +67,9 @@ test "any id that's accepted survives the table" (id: Text) {
 }
 
 test "no symbol changes the table's orders" (symbol: Symbol) {
-  stock = Stock { symbol, tick: 0.01, terms: around(1000) }
+  stock = Stock { symbol, tick: 0.01 }
   orders = [buy("a", 1, 1000)]
-  expect read_table(write_table(Auction.run(orders, stock.terms), stock), tick: 0.01) == orders
+  expect read_table(write_table(Auction.run(orders, around(1000)), stock), tick: 0.01) == orders
 }
 
 test "comments, blank lines, tabs and CR LF are allowed" {

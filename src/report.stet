@@ -1,17 +1,10 @@
 // Writes an auction's price, fills and pivotal orders for the analyst to read.
 import unicode
-import ./appearance { has_line_break }
 import ./auctions { Auction }
 import ./fills { market_shortfall }
 import ./notation { Tick, collar_text, limit_text, price_text, time_text }
 import ./orders { Order, Price }
-import ./terms { Terms }
-
-// The table's first comment names the symbol, so a line break in one could add an order.
-pub type Symbol = Text
-  where not (it.has_controls() or has_line_break(it)), "can't contain control characters"
-
-pub data Stock { symbol: Symbol, tick: Tick, terms: Terms }
+import ./stocks { Stock }
 
 const order_headings: List<Text> = ["id", "side", "shares", "limit", "time"]
 const alignments: List<unicode.Align> = [:left, :left, :right, :right, :left, :right]

@@ -1,7 +1,7 @@
 import ./samples { around, at_market, buy, sell }
 
 fn report_on(orders: [Order]) -> Text {
-  report(Auction.run(orders, around(1000)), Stock { symbol: "X", tick: 0.01, terms: around(1000) })
+  report(Auction.run(orders, around(1000)), Stock { symbol: "X", tick: 0.01 })
 }
 
 test "a book that doesn't cross has nothing to list" {

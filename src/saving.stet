@@ -2,8 +2,8 @@
 import io
 import system
 import ./orders { Order }
-import ./report { Stock }
 import ./saved_book { write_book }
+import ./stocks { Stock }
 
 // Where to save, and the file of orders, which a save must never replace.
 pub data Destination { path: Path, orders_file: Path }

@@ -8,19 +8,21 @@ import ./editor { edit_table }
 import ./endings { Ending }
 import ./entries { Mistakes }
 import ./kept_table { keep_table }
+import ./notation { Tick }
 import ./order_table { read_table, table_lists, write_table }
 import ./pacing { print_report }
 import ./prompt { ask_what_next }
-import ./report { Stock }
 import ./saving { Destination, save_book }
+import ./stocks { Stock }
+import ./terms { Terms }
 
 // The original book has already been saved, if there's a destination.
 pub fn explore(take original: Auction, stock: Stock, destination: Destination?) -> Ending {
-  // A scenario is the auction of exactly the table that was last saved, for this stock.
+  // A scenario is the auction of exactly the table that was last saved, on the original's terms.
   claim before History.add(_, scenario) {
     last user.any_editor(_, _, _) returned :saved(saved)
       and table_lists(saved, stock.tick, scenario.orders)
-      and scenario.terms == stock.terms
+      and scenario.terms == (old original).terms
   }
 
   // Each scenario's book is saved before it's reported, and nothing else is saved.
@@ -52,6 +54,7 @@ pub fn explore(take original: Auction, stock: Stock, destination: Destination?) 
   // Every report gives its reader time to catch up.
   claim never uses Stdout except [print_report]
 
+  terms = original.terms
   original_table = write_table(original, stock)
   var history = History.new(original, stock)
   print_report(history.original_report())
@@ -60,7 +63,7 @@ pub fn explore(take original: Auction, stock: Stock, destination: Destination?) 
   var table = copy original_table
   var is_unsaved = false
   loop {
-    scenario = if edit_table(edit table) { recompute(table, stock) } else { none }
+    scenario = if edit_table(edit table) { recompute(table, stock.tick, terms) } else { none }
     has_results = scenario is not none
     if take scenario is some(auction) {
       is_unsaved = not save_book(destination, auction.orders, stock)
@@ -82,8 +85,8 @@ pub fn explore(take original: Auction, stock: Stock, destination: Destination?) 
   }
 }
 
-fn recompute(table: Str, stock: Stock) -> Auction? {
-  orders = read_table(table, stock.tick) catch Mistakes(mistakes) {
+fn recompute(table: Str, tick: Tick, terms: Terms) -> Auction? {
+  orders = read_table(table, tick) catch Mistakes(mistakes) {
     for mistake in mistakes.all {
       Log.line("pivotal: line {mistake.line}: {system.unquoted_line(mistake.message)}")
     }
@@ -92,5 +95,5 @@ fn recompute(table: Str, stock: Stock) -> Auction? {
     return none
   }
 
-  Auction.run(orders, stock.terms)
+  Auction.run(orders, terms)
 }
