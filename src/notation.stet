@@ -1,6 +1,6 @@
-// How prices and times are written. Nothing is rounded, since that could change who trades.
+// How prices, times and orders are written. Nothing is rounded, since that could change who trades.
 import time
-import ./orders { Limit, Price, Time }
+import ./orders { Limit, Order, Price, Time }
 import ./terms { Collar }
 
 pub type Amount = Decimal(8)
@@ -77,4 +77,11 @@ pub fn time_text(nanos: Time) -> Text {
   fraction = (nanos % nanos_per_second).zero_pad(9)
   digits = fraction.trim_suffix("000").trim_suffix("000").trim_suffix("000")
   if digits.is_empty() { clock } else { "{clock}.{digits}" }
+}
+
+// Returns the order's id, side, shares, limit and time. Shares with commas can't be read back, so
+// those are only for a report.
+pub fn order_cells(order: Order, tick: Tick, with_commas: Bool = false) -> List<Text> {
+  shares = if with_commas { order.shares.with_commas() } else { "{order.shares}" }
+  [order.id, order.side.name, shares, limit_text(order.limit, tick), time_text(order.time)]
 }

@@ -3,7 +3,7 @@ import unicode
 import ./appearance { has_line_break }
 import ./auctions { Auction }
 import ./entries { Collector, Entry }
-import ./notation { Tick, amount_text, collar_text, limit_text, price_text, time_text }
+import ./notation { Tick, amount_text, collar_text, order_cells, price_text }
 import ./orders { Order, is_valid_book }
 import ./report { opening_text }
 import ./stocks { Stock }
@@ -12,11 +12,7 @@ import ./stocks { Stock }
 // comments stay in the table through later edits, so they say which book they're about.
 pub fn write_table(original: Auction, stock: Stock) -> Text {
   var rows: List<List<Text>> = [["# id", "side", "shares", "limit", "time"]]
-  for order in original.orders {
-    limit = limit_text(order.limit, stock.tick)
-    rows.push([order.id, order.side.name, "{order.shares}", limit, time_text(order.time)])
-  }
-
+  for order in original.orders { rows.push(order_cells(order, stock.tick)) }
   for pivot in original.pivots { rows[pivot.at + 1].push("# pivotal in the original book") }
 
   reference = price_text(original.terms.reference, stock.tick)

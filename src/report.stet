@@ -2,8 +2,8 @@
 import unicode
 import ./auctions { Auction }
 import ./fills { market_shortfall }
-import ./notation { Tick, collar_text, limit_text, price_text, time_text }
-import ./orders { Order, Price }
+import ./notation { Tick, collar_text, order_cells, price_text }
+import ./orders { Price }
 import ./stocks { Stock }
 
 const order_headings: List<Text> = ["id", "side", "shares", "limit", "time"]
@@ -56,7 +56,7 @@ fn fills_section(auction: Auction, tick: Tick) -> Text {
   var rows: List<List<Text>> = [order_headings + ["filled"]]
   for fill in auction.buys + auction.sells {
     if fill.shares == 0 { continue }
-    var row = order_cells(fill.order, tick)
+    var row = order_cells(fill.order, tick, with_commas: true)
     row.push(fill.shares.with_commas())
     if fill.is_partial() { row.push("partial") }
     rows.push(row)
@@ -71,20 +71,10 @@ fn pivots_section(auction: Auction, tick: Tick) -> Text {
 
   var rows: List<List<Text>> = [order_headings + ["price without it"]]
   for pivot in auction.pivots {
-    var row = order_cells(auction.orders[pivot.at], tick)
+    var row = order_cells(auction.orders[pivot.at], tick, with_commas: true)
     row.push(opening_text(pivot.price_without, tick))
     rows.push(row)
   }
 
   "Pivotal orders ({auction.pivots.size.with_commas()})\n{unicode.format_table(rows, alignments)}"
-}
-
-fn order_cells(order: Order, tick: Tick) -> List<Text> {
-  [
-    order.id,
-    order.side.name,
-    order.shares.with_commas(),
-    limit_text(order.limit, tick),
-    time_text(order.time),
-  ]
 }

@@ -1,3 +1,4 @@
+import ./orders { Order }
 import ./samples { around, at_market, buy, sell }
 
 fn report_on(orders: [Order]) -> Text {

@@ -1,7 +1,7 @@
 // Writes a book as a file of orders, which can be opened like any other.
 import csv
 import ./file_layout { columns, has_cells }
-import ./notation { Tick, limit_text, time_text }
+import ./notation { Tick, order_cells }
 import ./orders { Order }
 
 // Keeps the book's order, since that decides between orders with the same limit and time.
@@ -37,6 +37,5 @@ pub fn write_book(orders: [Order], symbol: Str, tick: Tick) -> Text {
 }
 
 fn saved_row(order: Order, symbol: Str, tick: Tick) -> List<Text> {
-  limit = limit_text(order.limit, tick)
-  [symbol, order.id, order.side.name, "{order.shares}", limit, time_text(order.time)]
+  [copy symbol] + order_cells(order, tick)
 }
