@@ -31,7 +31,7 @@ pub fn csv_mistake(line: Int, kind: csv.ErrorKind) -> Mistake {
 
 // Two stray quotes, such as ditto marks, make one cell of all that's between them. If they're in
 // the same column, that takes in a line break and at least a whole row's commas.
-pub fn hiding_mistake(cells: [Text], column_count: Int) -> Text? {
+pub inline fn hiding_mistake(cells: [Text], column_count: Int) -> Text? {
   commas = column_count - 1
   if not cells.any(text => could_hide_row(text, commas)) { return none }
   found = "a cell holds a line break and {commas} or more commas"
@@ -48,7 +48,7 @@ pub data Row { line: Int, names: [Text], cells: [Text] }
 
 // Fails with a Mistake unless the row has the header's columns. If it doesn't, those below it may
 // not either, and reading them would report mistakes that aren't there.
-pub fn Row.check_columns(self) {
+pub inline fn Row.check_columns(self) {
   if @cells.size != @names.size { fail csv_mistake(@line, :wrong_cell_count) }
   if @is_changed_header() {
     message = "this header doesn't have all six columns where the first one has them"

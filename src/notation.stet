@@ -82,6 +82,12 @@ pub fn time_text(nanos: Time) -> Text {
 // Returns the order's id, side, shares, limit and time. Shares with commas can't be read back, so
 // those are only for a report.
 pub fn order_cells(order: Order, tick: Tick, with_commas: Bool = false) -> List<Text> {
-  shares = if with_commas { order.shares.with_commas() } else { "{order.shares}" }
-  [order.id, order.side.name, shares, limit_text(order.limit, tick), time_text(order.time)]
+  var cells = List<Text>()
+  cells.reserve(6)  // A report and a saved book each add one more.
+  cells.push(order.id)
+  cells.push(order.side.name)
+  cells.push(if with_commas { order.shares.with_commas() } else { "{order.shares}" })
+  cells.push(limit_text(order.limit, tick))
+  cells.push(time_text(order.time))
+  cells
 }

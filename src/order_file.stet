@@ -89,7 +89,8 @@ fn collect_rows(edit collector: Collector, text: Str, symbol: Str) {
   }
 }
 
-fn collect_row(edit collector: Collector, row: Row, symbol: Str, symbol_as_seen: Str) {
+// This and its first two checks are inline for speed, since a file can have millions of rows.
+inline fn collect_row(edit collector: Collector, row: Row, symbol: Str, symbol_as_seen: Str) {
   // This comes first, since it explains why such a row may also have the wrong number of cells.
   if hiding_mistake(row.cells, row.names.size) is some(message) {
     return collector.reject(row.line, message)

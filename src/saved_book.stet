@@ -37,5 +37,7 @@ pub fn write_book(orders: [Order], symbol: Str, tick: Tick) -> Text {
 }
 
 fn saved_row(order: Order, symbol: Str, tick: Tick) -> List<Text> {
-  [copy symbol] + order_cells(order, tick)
+  var row = order_cells(order, tick)
+  row.insert(0, symbol)
+  row
 }
