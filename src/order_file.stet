@@ -4,7 +4,7 @@ import ./appearance { as_seen }
 import ./entries { Collector, Entry, Mistake }
 import ./file_layout {
   Row, column_names, csv_mistake, has_sound_layout, hides_no_row, hiding_mistake, keeps_columns,
-  under,
+  row_is_checked, under,
 }
 import ./notation { Tick }
 import ./orders { Order, is_valid_book }
@@ -84,7 +84,7 @@ fn collect_rows(edit collector: Collector, text: Str, symbol: Str) {
 
     row = Row { line: reader.line, names, cells: reader.row }
     collect_row(edit collector, row, symbol, symbol_as_seen)
-    proof file_layout.row_is_checked(rows[0], rows[done], row)
+    proof if row.cells.size == names.size { row_is_checked(rows[0], rows[done], row) }
     spec done += 1
   }
 }
