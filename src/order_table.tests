@@ -1,6 +1,6 @@
 import ./entries { Mistake, Mistakes }
 import ./orders { Limit, Price, Shares, Side, Time }
-import ./samples { SmallOrder, around, book_of, buy, sell }
+import ./samples { SmallOrder, around, book_of, buy, line_breaks, sell }
 import ./stocks { Symbol }
 import ./terms { Terms }
 
@@ -92,22 +92,10 @@ test "a comment can't hide the order after a line separator" {
   expect read_table(text, tick: 0.01) fails Mistakes { all: [Mistake { line: 1, .. }] }
 }
 
-// All that ends a line in Unicode's rules for line breaking (UAX #14).
-const line_endings: List<Text> = [
-  "\n",
-  "\r\n",
-  "\r",
-  "\u{b}",
-  "\u{c}",
-  "\u{85}",
-  "\u{2028}",
-  "\u{2029}",
-]
-
 test "however its lines end, a table gives all of its orders or is refused" {
   orders = [buy("a", 1, 1000), sell("b", 1, 1000), sell("c", 1, 1100)]
   lines = table_of(orders).lines().map(line => copy line)
-  ending = each(line_endings)
+  ending = each(line_breaks)
   at = each(1..lines.size)
   between = each("\n", ending[..])
   text = "{lines[..at].join(between)}{ending}{lines[at..].join(between)}"
@@ -116,7 +104,7 @@ test "however its lines end, a table gives all of its orders or is refused" {
 }
 
 test "no symbol can end the table's first line" {
-  expect Symbol.of("X{each(line_endings)}a buy 1 10 09:00 #") is none
+  expect Symbol.of("X{each(line_breaks)}a buy 1 10 09:00 #") is none
 }
 
 test "each wrong line is reported by its number" {

@@ -61,3 +61,15 @@ pub fn chars_with(properties: [Str]) -> List<Char> {
 
   chars
 }
+
+// All that ends a line in Unicode's rules for line breaking (UAX #14).
+pub const line_breaks: List<Text> = [
+  "\n",
+  "\r\n",
+  "\r",
+  "\u{b}",
+  "\u{c}",
+  "\u{85}",
+  "\u{2028}",
+  "\u{2029}",
+]

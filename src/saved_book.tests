@@ -1,9 +1,7 @@
 import ./notation { Amount, largest_limit }
-import ./order_file { read_book }
+import ./order_file { header, read_book }
 import ./orders { Limit, Shares, Side, Time }
 import ./samples { at_market, buy, sell }
-
-const header: Str = "symbol,id,side,shares,limit,time\n"
 
 test "a book is written with a row for each order, in the book's order" {
   orders = [sell("S1", 1000, 1000), at_market("B1", :buy, 1500, time: 32_472_250_000_000)]
