@@ -76,6 +76,13 @@ test "every wrong row is reported" {
   ]
 }
 
+test "nothing is read below a row that leaves the columns in doubt" {
+  doubtful = each("ACME,b,buy,1,10", "id,symbol,side,shares,limit,time", `ACME,b"c,buy,1,10,09:00`)
+  wrong = "ACME,a,hold,1,10,09:00"
+  lines = mistakes_in("{header}{wrong}\n{doubtful}\n{wrong}\n").map(text => copy text.cut(':').0)
+  expect lines == ["2", "3"]
+}
+
 test "a file that isn't a table of orders is refused" {
   expect mistakes_in("symbol,id,side,shares\n") == ["1: the header has no column for limit, time"]
   expect mistakes_in("").size == 1
