@@ -17,8 +17,6 @@
 ## Other rules
 ### The auction and its report
 - A side's marginal price is the worst limit that gets shares, which needn't be the opening price.
-- "No price" is a different price, so an order whose removal stops all trading is pivotal.
-- The imbalance at a price is the difference between the shares bid at or above it and the shares offered at or below it.
 - Fills list only the orders that get shares, in priority order. Pivotal orders are in the table's order. A market order's limit is always written as `market`.
 - The lines about the collar and unfilled market orders follow the volume, or the line that says there's no price. The price without the collar is only given if it's different.
 - A scenario is compared with the last one that gave results, or with the original at first and after a reset. Orders are matched by id, and a change in "price without it" alone isn't listed.
@@ -39,22 +37,20 @@
 - The last line needn't end, so a file that's cut short in its last cell can be accepted.
 
 ### Editing
-- The original book's report is printed before the editor first opens.
 - The table's opening comments give the collar's ends, and say that a limit can be `market`.
 - The editor draws on the terminal, if there is one, even when the reports go to a file or a pipe.
 - A table with mistakes gives no results, and each wrong line is reported. An emptied table is a scenario with no price.
 - A table that comes back untouched is a scenario with no changes, and gets no warning. What an editor saves after it has returned is never read.
-- Lines end with LF or CR LF. Any other line break, such as a lone carriage return, a form feed or U+2028, is a mistake in the table, even in a comment. All of them count when a cell of the file could hide a row.
+- Lines end with LF or CR LF. Any other line break, such as a lone carriage return, a form feed or U+2028, is a mistake in the table, even in a comment. All of these count as line breaks in a cell of the file too.
 - The editor has to save UTF-8. Other bytes become U+FFFD, which is a mistake in an order. So a kept table need only be exact if it was saved as UTF-8.
 - If the editor exits with an error, that edit isn't used. If it had saved a change, the file is kept and its path is printed.
-- If the terminal is closed or the program is killed during an edit, the editor's file stays in the temporary folder, unmentioned.
 - At the prompt, Enter edits again and the end of the input quits. Nothing is kept after quitting, except the book that `--save` wrote.
 - A table that's kept after a lost report can only be read by its owner. The exit code is the same whether or not it could be kept.
 
 ### Saving
 - A wrong option or a bad file of orders saves nothing.
 - A saved book's sides, limits and times are as in the report, and its shares have no commas. Cells are quoted as CSV requires, lines end with LF, and an id such as `=1+1` is saved as it is.
-- A save fails if PATH leads to the file of orders by any spelling or link, and the message for a failed save names PATH. If the orders came through a pipe, there's no such file to check.
-- A save gives no warning if PATH is also where the reports go, or is read-only and the user is root.
+- A save fails if PATH leads to the file of orders by any spelling or link, and the message for a failed save names PATH.
+- A save replaces a read-only PATH without a warning, if the user is root.
 - If PATH is a link, the file that it leads to is replaced. A pipe or a device, such as /dev/stdout, can't be saved to, though /dev/null can.
 - A link in the temporary folder can't lead out of it, whether it's given as PATH, as the file of orders or as TMPDIR.
