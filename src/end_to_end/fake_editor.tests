@@ -8,15 +8,15 @@ import tasks
 import server/scenarios { read_file, write_file }
 
 pub type Step =
-  | replace(Text, Text)  // replaces the first text, which has to be in the table, with the second
-  | save(Text)           // replaces the whole table
-  | save_bytes(List<u8>)
-  | draw  // prints `editor_screen` on standard output, as vi does
-  | wait(Duration)
-  | fail_at_exit
-  | copy_book            // keeps a copy of the saved book, for `book_found`
-  | hide_book_folder     // moves the saved book's folder away, until the next turn
-  | link_book_to_orders  // puts a link to orders.csv in the saved book's place
+  | replace(Text, Text)   // replaces the first text, which has to be in the table, with the second
+  | save(Text)            // replaces the whole table
+  | save_bytes(List<u8>)  // does so with bytes that needn't be UTF-8
+  | draw                  // prints `editor_screen` on standard output, as vi does
+  | wait(Duration)        // lets that much time pass
+  | fail_at_exit          // makes the turn end with exit code 1
+  | copy_book             // keeps a copy of the saved book, for `book_found`
+  | hide_book_folder      // moves the saved book's folder away, until the next turn
+  | link_book_to_orders   // puts a link to orders.csv in the saved book's place
 
 Step is Bytes
 
